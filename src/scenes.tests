@@ -1,0 +1,26 @@
+// Helpers for the tests that run the real server on a simulated network, disk and clock.
+import json
+import server/scenarios { Reply, TestClient, as_user }
+import ./main
+
+const admin_token = "the-administrators-test-token"
+
+pub fn with_server(scene: fn()) {
+  scenarios.run(main.main, settings: ["ADMIN_TOKEN={admin_token}"], scene)
+}
+
+pub fn admin() -> TestClient {
+  as_user("admin").with_header("authorization", "Bearer {admin_token}")
+}
+
+pub fn try_enroll(name: Str, role: Str) -> Reply {
+  admin().post("/people", json.object().put("name", name).put("role", role).finish())
+}
+
+pub fn enrolled(name: Str, role: Str) -> TestClient {
+  as_user(name).with_login(try_enroll(name, role))
+}
+
+pub fn is_refusal(reply: Reply, status: Int, code: Str) -> Bool {
+  reply.status() == status and reply.text_at("error") == code
+}

@@ -1,0 +1,54 @@
+// The stored data, and the rules that every change to it follows. Rows are kept in memory, and each
+// change is synced to a log on disk before its response is sent.
+import error
+import json { Json }
+import unicode
+import server/saved_state { Tx }
+import server/store
+
+// The level that sign-in gives the administrator, who has no row in `people` and so no Role.
+pub const admin_level = 1
+
+pub type Role = technician | supervisor | operator
+pub Role is Json
+
+// Blanks, dots and invisible characters name nobody and explain nothing.
+pub fn has_words(text: Str) -> Bool { text.char_list().any(c => unicode.is_letter(c)) }
+
+pub type Name = Text
+  where it.char_count() <= 100 and has_words(it), "must have a letter, and at most 100 characters"
+
+pub data Person { name: Name, role: Role, token_hash: Text }
+
+pub data PersonIndexes { token_hash: store.Index<Text>, name: store.Index<Text> }
+
+pub PersonIndexes is store.Indexes<Text, Person> {
+  fn add_keys(edit self, _id: Text, person: Person) {
+    @token_hash.add_unique(person.token_hash)
+    @name.add_unique(unicode.name_key(person.name))
+  }
+}
+
+pub type State {
+  pub people: store.Table<Text, Person, store.InMemory, PersonIndexes> = store.Table(),
+}
+
+pub State is store.Tables
+
+pub const database = saved_state.Database<State>.new()
+
+pub State is saved_state.Stored {
+  fn check_caller(self, user: saved_state.AppUser, _now: Moment) {
+    hash = user.key_hash else return
+    if @people.find(it => it.token_hash, hash) is none { fail error.new(401, code: "revoked") }
+  }
+
+  // This runs after every change, whichever route made it. If a rule is broken, nothing is saved.
+  fn rules(before: State, after: State, edit tx: Tx) {
+    // A new table won't compile until it's listed here.
+    State { people } = after
+
+    by_admin = people.all_changes(before.people, (_, _, _) => tx.role >= admin_level)
+    tx.guard_rule("only the administrator changes who is enrolled", by_admin)
+  }
+}

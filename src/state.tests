@@ -1,0 +1,20 @@
+// These tests break each rule in `State.rules` on purpose. The routes never do, so nothing else
+// would notice if a rule were weakened or removed.
+
+fn person(name: Name, role: Role) -> Person { Person { name, role, token_hash: name } }
+
+// Returns the rule that `user_id` breaks by making this edit, or "" if there's none.
+fn broken_by(user_id: Str, before: State, make_edit: fn(edit State)) -> Text {
+  level = if user_id == "admin" { admin_level } else { 0 }
+  var after = copy before, tx = saved_state.fake_tx(user_id, Moment.epoch(), level)
+  make_edit(edit after)
+  saved_state.run_rules(before, after, edit tx)
+  tx.broken_rule.map(rule => "{rule.text()}") else ""
+}
+
+test "only the administrator changes who is enrolled" {
+  eve = person("eve", :supervisor)
+  expect broken_by("admin", State {}, state => state.people.insert("eve", eve)) == ""
+  expect broken_by("sue", State {}, state => state.people.insert("eve", eve))
+    == "only the administrator changes who is enrolled"
+}
