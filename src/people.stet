@@ -5,11 +5,17 @@ import json { Json }
 import keys
 import unicode
 import server/auth
-import server/http { Request, Response, Staff }
+import server/http { Request, Response, SignedIn, Staff }
 import server/verbs { Verbs }
+import ./paging { Page, Wanted }
 import ./state { admin_level, database, Name, Person, Role }
 
-pub fn add_routes(edit router: http.Router<Text>) { router.write("POST /people", enroll) }
+pub fn add_routes(edit router: http.Router<Text>) {
+  router.read("GET /me", show_self)
+  router.read("GET /people", list)
+  router.write("POST /people", enroll)
+  router.write("DELETE /people/:id", revoke)
+}
 
 pub fn sign_in(request: http.SignInRequest, admin_token: keys.Key) -> auth.SignIn<Text> {
   admin = auth.verify_key("ADMIN_TOKEN", request.bearer(), admin_token) catch e {
@@ -25,10 +31,21 @@ pub fn sign_in(request: http.SignInRequest, admin_token: keys.Key) -> auth.SignI
   })
 }
 
-data PersonView is Json { id: Text, name: Text, role: Role }
+data PersonView is Json { id: Text, name: Text, role: Role, revoked: Bool }
 
 fn view_of(id: Str, person: Person) -> PersonView {
-  PersonView { id, name: person.name, role: person.role }
+  PersonView { id, name: person.name, role: person.role, revoked: person.is_revoked }
+}
+
+fn show_self(caller: SignedIn<Text>) -> PersonView {
+  view_of(caller.id, error.found(database.state().people.get(caller.id)))
+}
+
+fn list(_: Staff<Text>, request: Request, wanted: Wanted) -> Page<PersonView> {
+  database.read(request, state => {
+    page = state.people.all().page(wanted.from, wanted.limit, (id, person) => view_of(id, person))
+    Page { items: page.items, next: page.next }
+  })
 }
 
 data NewPerson is Json { name: Name, role: Role }
@@ -48,4 +65,16 @@ fn enroll(admin: Staff<Text>, request: Request, new: NewPerson) -> Response {
   })
 
   response.with_token("token", token)
+}
+
+// There's no way to give a person a new token, since whoever did that could remove their locks.
+fn revoke(admin: Staff<Text>, request: Request, id: Str) -> Response {
+  database.write(request, admin, (state, tx) => {
+    tx.allow_when_full()
+    if not state.people.update(id, person => { person.is_revoked = true }) {
+      fail error.not_found()
+    }
+
+    http.empty(204)
+  })
 }

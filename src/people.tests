@@ -1,5 +1,5 @@
 import server/scenarios { anonymous, count_writes_containing, kill, start }
-import ./scenes { enrolled, is_refusal, try_enroll, with_server }
+import ./scenes { admin, enrolled, is_refusal, revoke_token, try_enroll, with_server }
 
 with scenarios
 
@@ -37,5 +37,31 @@ test "a token is never written to disk" {
   with_server(() => {
     token = try_enroll("Ann Lee", "technician").text_at("token")
     expect count_writes_containing("Ann Lee") > 0 and count_writes_containing(token) == 0
+  })
+}
+
+test "a revoked token stops working, and the name can be enrolled again as someone new" {
+  with_server(() => {
+    ann = enrolled("Ann", "technician")
+    expect ann.get("/me").text_at("role") == "technician"
+    id = ann.get("/me").text_at("id")
+    expect ann.delete("/people/{id}").status() == 403
+
+    revoke_token(ann)
+    expect ann.get("/me").status() == 401
+    expect enrolled("Ann", "technician").get("/me").text_at("id") != id
+    expect admin().delete("/people/nobody").status() == 404
+  })
+}
+
+test "the administrator lists people a page at a time" {
+  with_server(() => {
+    revoke_token(enrolled("Ann", "technician"))
+    expect enrolled("Sue", "supervisor").get("/people").status() == 403
+
+    first = admin().get("/people?limit=1")
+    expect first.text_at("items.0.name") == "Ann" and first.json_at("items.0.revoked") == "true"
+    second = admin().get("/people?limit=1&from={first.text_at("next")}")
+    expect second.text_at("items.0.name") == "Sue" and second.json_at("next") == "null"
   })
 }

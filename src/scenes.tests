@@ -24,3 +24,7 @@ pub fn enrolled(name: Str, role: Str) -> TestClient {
 pub fn is_refusal(reply: Reply, status: Int, code: Str) -> Bool {
   reply.status() == status and reply.text_at("error") == code
 }
+
+pub fn revoke_token(person: TestClient) {
+  expect admin().delete("/people/{person.get("/me").text_at("id")}").status() == 204
+}

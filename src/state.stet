@@ -18,12 +18,14 @@ pub fn has_words(text: Str) -> Bool { text.char_list().any(c => unicode.is_lette
 pub type Name = Text
   where it.char_count() <= 100 and has_words(it), "must have a letter, and at most 100 characters"
 
-pub data Person { name: Name, role: Role, token_hash: Text }
+// Someone who is revoked keeps their row, so that their locks can still be named.
+pub data Person { name: Name, role: Role, token_hash: Text, is_revoked: Bool = false }
 
 pub data PersonIndexes { token_hash: store.Index<Text>, name: store.Index<Text> }
 
 pub PersonIndexes is store.Indexes<Text, Person> {
   fn add_keys(edit self, _id: Text, person: Person) {
+    if person.is_revoked { return }
     @token_hash.add_unique(person.token_hash)
     @name.add_unique(unicode.name_key(person.name))
   }
@@ -50,5 +52,11 @@ pub State is saved_state.Stored {
 
     by_admin = people.all_changes(before.people, (_, _, _) => tx.role >= admin_level)
     tx.guard_rule("only the administrator changes who is enrolled", by_admin)
+
+    only_revoked = people.all_changes(before.people, (_, was, now) => {
+      was is none or (was is some(person) and now == some(Person { ..person, is_revoked: true }))
+    })
+
+    tx.guard_rule("a person can be revoked, but not otherwise changed", only_revoked)
   }
 }

@@ -18,3 +18,31 @@ test "only the administrator changes who is enrolled" {
   expect broken_by("sue", State {}, state => state.people.insert("eve", eve))
     == "only the administrator changes who is enrolled"
 }
+
+// Ann and Bo are technicians, Sue and Sam are supervisors, and Olga is an operator.
+fn crew() -> State {
+  var state = State {}
+  state.people.insert("ann", person("ann", :technician))
+  state.people.insert("bo", person("bo", :technician))
+  state.people.insert("sue", person("sue", :supervisor))
+  state.people.insert("sam", person("sam", :supervisor))
+  state.people.insert("olga", person("olga", :operator))
+  state
+}
+
+fn revoke(edit state: State, id: Str) {
+  expect state.people.update(id, person => { person.is_revoked = true })
+}
+
+test "a person can be revoked, but not otherwise changed" {
+  rule = "a person can be revoked, but not otherwise changed"
+  expect broken_by("admin", crew(), state => revoke(edit state, "ann")) == ""
+  expect broken_by("admin", crew(), state => state.people.remove("ann")) == rule
+  expect broken_by("admin", crew(), state => state.people.put("ann", person("ann", :supervisor)))
+    == rule
+
+  var revoked = crew()
+  revoke(edit revoked, "ann")
+  expect broken_by("admin", revoked, state => state.people.put("ann", person("ann", :technician)))
+    == rule
+}
