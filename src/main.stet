@@ -10,9 +10,11 @@ import server/http
 import server/saved_state
 import ./people
 import ./state { admin_level, database }
+import ./turbines
 
 fn add_routes(edit router: http.Router<Text>) {
   people.add_routes(edit router)
+  turbines.add_routes(edit router)
   router.health("/healthz", () => true)
 }
 
@@ -30,7 +32,11 @@ fn main() {
   host = settings.host("HOST") else "127.0.0.1"
   port = settings.port("PORT") else 8080
   admin_token = read_admin_token()
-  http_config = http.Config { max_body: 65_536, staff_role: admin_level, logged_params: ["id"] }
+  http_config = http.Config {
+    max_body: 65_536,
+    staff_role: admin_level,
+    logged_params: ["id", "turbine"],
+  }
 
   // Check the settings first, since opening the data may upgrade it, and that can't be undone.
   http_config.validate(host)

@@ -28,3 +28,9 @@ pub fn is_refusal(reply: Reply, status: Int, code: Str) -> Bool {
 pub fn revoke_token(person: TestClient) {
   expect admin().delete("/people/{person.get("/me").text_at("id")}").status() == 204
 }
+
+// Registers a turbine whose sources are "electrical" and "hydraulic".
+pub fn add_turbine(id: Str) {
+  body = json.object().put("id", id).put("sources", ["electrical", "hydraulic"]).finish()
+  expect admin().post("/turbines", body).status() == 201
+}

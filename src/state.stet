@@ -31,8 +31,26 @@ pub PersonIndexes is store.Indexes<Text, Person> {
   }
 }
 
+const label_characters = ascii_set("abcdefghijklmnopqrstuvwxyz0123456789-")
+
+// The name of a turbine or an energy source. It has no capitals, so that a lock on "T7" can't be
+// missed by a restart of "t7".
+pub type Label = Text
+  where 1 <= it.size <= 64 and it.bytes.all(byte => label_characters.has(byte)),
+    "must be 1 to 64 of a-z, 0-9 and -"
+
+pub type Sources = List<Label>
+  where 1 <= it.size <= 50 and Set.of(it).size == it.size, "must be 1 to 50 different sources"
+
+pub type Status = running | stopped
+pub Status is Json
+
+// `set_by` is the person who last changed the status, and is none until someone has.
+pub data Turbine { sources: Sources, status: Status, since: Moment, set_by: Text? = none }
+
 pub type State {
   pub people: store.Table<Text, Person, store.InMemory, PersonIndexes> = store.Table(),
+  pub turbines: store.Table<Text, Turbine> = store.Table(),
 }
 
 pub State is store.Tables
@@ -48,7 +66,7 @@ pub State is saved_state.Stored {
   // This runs after every change, whichever route made it. If a rule is broken, nothing is saved.
   fn rules(before: State, after: State, edit tx: Tx) {
     // A new table won't compile until it's listed here.
-    State { people } = after
+    State { people, turbines } = after
 
     by_admin = people.all_changes(before.people, (_, _, _) => tx.role >= admin_level)
     tx.guard_rule("only the administrator changes who is enrolled", by_admin)
@@ -58,5 +76,8 @@ pub State is saved_state.Stored {
     })
 
     tx.guard_rule("a person can be revoked, but not otherwise changed", only_revoked)
+
+    turbines_stay = turbines.all_changes(before.turbines, (_, _, now) => now is not none)
+    tx.guard_rule("a turbine is never removed", turbines_stay)
   }
 }

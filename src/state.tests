@@ -46,3 +46,19 @@ test "a person can be revoked, but not otherwise changed" {
   expect broken_by("admin", revoked, state => state.people.put("ann", person("ann", :technician)))
     == rule
 }
+
+fn turbine(status: Status) -> Turbine {
+  Turbine { sources: ["electrical", "hydraulic"], status, since: Moment.epoch() }
+}
+
+// The crew, and a turbine "t1" that's stopped.
+fn stopped_board() -> State {
+  var state = crew()
+  state.turbines.insert("t1", turbine(:stopped))
+  state
+}
+
+test "a turbine is never removed" {
+  expect broken_by("admin", stopped_board(), state => state.turbines.remove("t1"))
+    == "a turbine is never removed"
+}
