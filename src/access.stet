@@ -3,15 +3,17 @@
 import error
 import ./state { Role, State }
 
-pub type Action = stop
+pub type Action = stop | hang
 
-table may(role: Role, action: Action) -> Bool { _ | :stop => true }
+table may(role: Role, action: Action) -> Bool {
+  _           | :stop => true
+  :technician | :hang => true
+  _           | _     => false
+}
 
 // Call this inside the change, so that it sees a revocation that has just been saved.
 pub fn permit(state: State, person_id: Str, action: Action) {
-  if not (state.people.get(person_id) is some(person)
-      and not person.is_revoked
-      and may(person.role, action)) {
+  if not (state.role_of(person_id) is some(role) and may(role, action)) {
     fail error.forbidden("Your role doesn't allow that.", code: "wrong_role")
   }
 }

@@ -2,7 +2,10 @@
 // `by`, and fails to refuse it. None of them knows about requests or the disk.
 import error
 import ./access
-import ./state { State, Turbine }
+import ./state { Label, Lock, LockKey, State, Turbine }
+
+// This is far more than a crew hangs, and keeps a list of them all small enough to send.
+const max_locks_per_turbine = 1_000
 
 pub fn find_turbine(state: State, turbine_id: Str) -> Turbine {
   state.turbines.get(turbine_id) else fail error.not_found("There's no such turbine.")
@@ -14,4 +17,37 @@ pub fn stop(edit state: State, by: Str, now: Moment, turbine_id: Str) {
   turbine = find_turbine(state, turbine_id)
   if turbine.status is :stopped { return }
   state.turbines.put(turbine_id, Turbine { ..turbine, status: :stopped, since: now, set_by: by })
+}
+
+// Returns the locks on all of the turbine's sources, oldest first.
+pub fn locks_on(state: State, turbine_id: Str) -> List<(LockKey, Lock)> {
+  state.locks.all().under(turbine_id).to_list()
+}
+
+pub fn hang(edit state: State, by: Str, now: Moment, key: LockKey, source: Label) -> Lock {
+  access.permit(state, by, :hang)
+  turbine = find_turbine(state, key.0)
+  if not turbine.sources.has(source) {
+    fail error.bad_request("The turbine has no such source.", code: "unknown_source")
+  }
+
+  if turbine.status is :running {
+    fail error.conflict("The turbine is running. Your lock is NOT hung.", code: "turbine_running")
+  }
+
+  hanging = locks_on(state, key.0)
+  if hanging.any(((_, lock)) => lock.owner == by and lock.source == source) {
+    fail error.conflict("Your lock is already on that source.", code: "already_locked")
+  }
+
+  if hanging.size >= max_locks_per_turbine {
+    fail error.conflict(
+      "The turbine has too many locks. Yours is NOT hung.",
+      code: "too_many_locks",
+    )
+  }
+
+  lock = Lock { owner: by, source, hung_at: now }
+  state.locks.insert(key, lock)
+  lock
 }

@@ -8,6 +8,7 @@ import system
 import server/config
 import server/http
 import server/saved_state
+import ./locks
 import ./people
 import ./state { admin_level, database }
 import ./turbines
@@ -15,6 +16,7 @@ import ./turbines
 fn add_routes(edit router: http.Router<Text>) {
   people.add_routes(edit router)
   turbines.add_routes(edit router)
+  locks.add_routes(edit router)
   router.health("/healthz", () => true)
 }
 

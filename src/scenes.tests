@@ -34,3 +34,17 @@ pub fn add_turbine(id: Str) {
   body = json.object().put("id", id).put("sources", ["electrical", "hydraulic"]).finish()
   expect admin().post("/turbines", body).status() == 201
 }
+
+pub fn add_stopped_turbine(id: Str, stopped_by: TestClient) {
+  add_turbine(id)
+  expect stopped_by.post("/turbines/{id}/stop", "").status() == 200
+}
+
+pub fn try_hang(client: TestClient, turbine: Str, source: Str) -> Reply {
+  client.post("/turbines/{turbine}/locks", json.object().put("source", source).finish())
+}
+
+// The name on each of the locks that a reply lists.
+pub fn owners(reply: Reply) -> List<Text> {
+  List.filled_by(reply.int_at("locks.size"), at => reply.text_at("locks.{at}.owner.name"))
+}

@@ -48,12 +48,24 @@ pub Status is Json
 // `set_by` is the person who last changed the status, and is none until someone has.
 pub data Turbine { sources: Sources, status: Status, since: Moment, set_by: Text? = none }
 
+// A turbine's id, and then the lock's. Each lock that's hung gets a new id.
+pub type LockKey = (Text, Text)
+
+pub data Lock { owner: Text, source: Label, hung_at: Moment }
+
+// `locks` has only those that are hanging now.
 pub type State {
   pub people: store.Table<Text, Person, store.InMemory, PersonIndexes> = store.Table(),
   pub turbines: store.Table<Text, Turbine> = store.Table(),
+  pub locks: store.Table<LockKey, Lock> = store.Table(),
 }
 
 pub State is store.Tables
+
+pub fn State.role_of(self, person_id: Str) -> Role? {
+  person = try @people.get(person_id)
+  if person.is_revoked { none } else { person.role }
+}
 
 pub const database = saved_state.Database<State>.new()
 
@@ -66,7 +78,7 @@ pub State is saved_state.Stored {
   // This runs after every change, whichever route made it. If a rule is broken, nothing is saved.
   fn rules(before: State, after: State, edit tx: Tx) {
     // A new table won't compile until it's listed here.
-    State { people, turbines } = after
+    State { people, turbines, locks } = after
 
     by_admin = people.all_changes(before.people, (_, _, _) => tx.role >= admin_level)
     tx.guard_rule("only the administrator changes who is enrolled", by_admin)
@@ -79,5 +91,23 @@ pub State is saved_state.Stored {
 
     turbines_stay = turbines.all_changes(before.turbines, (_, _, now) => now is not none)
     tx.guard_rule("a turbine is never removed", turbines_stay)
+
+    only_while_stopped = locks.all_changes(before.locks, ((turbine_id, _), _, now) => {
+      now is none or turbines.get(turbine_id)?.status == some(:stopped)
+    })
+
+    tx.guard_rule("a lock hangs only on a stopped turbine", only_while_stopped)
+
+    hung_by_owner = locks.all_changes(before.locks, (_, was, now) => match (was, now) {
+      (none, some(lock)) =>
+        lock.owner == tx.user_id and before.role_of(tx.user_id) == some(:technician)
+      else => true
+    })
+
+    tx.guard_rule("a lock is hung by the technician who owns it", hung_by_owner)
+
+    as_hung =
+      locks.all_changes(before.locks, (_, was, now) => was is none or now is none or was == now)
+    tx.guard_rule("a lock stays as it was hung", as_hung)
   }
 }

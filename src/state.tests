@@ -62,3 +62,41 @@ test "a turbine is never removed" {
   expect broken_by("admin", stopped_board(), state => state.turbines.remove("t1"))
     == "a turbine is never removed"
 }
+
+const anns_key: LockKey = ("t1", "lock-1")
+
+fn lock_of(owner: Str) -> Lock {
+  Lock { owner, source: "electrical", hung_at: Moment.epoch() }
+}
+
+// The stopped board, with Ann's lock on it.
+fn locked_board() -> State {
+  var state = stopped_board()
+  state.locks.insert(anns_key, lock_of("ann"))
+  state
+}
+
+test "a lock hangs only on a stopped turbine" {
+  var running = crew()
+  running.turbines.insert("t1", turbine(:running))
+  for before in [running, crew()] {
+    expect broken_by("ann", before, state => state.locks.insert(anns_key, lock_of("ann")))
+      == "a lock hangs only on a stopped turbine"
+  }
+}
+
+test "a lock is hung by the technician who owns it" {
+  expect broken_by("ann", stopped_board(), state => state.locks.insert(anns_key, lock_of("ann")))
+    == ""
+  for (by, owner) in [("bo", "ann"), ("sue", "sue")] {
+    expect broken_by(by, stopped_board(), state => state.locks.insert(anns_key, lock_of(owner)))
+      == "a lock is hung by the technician who owns it"
+  }
+}
+
+test "a lock stays as it was hung" {
+  for changed in [lock_of("bo"), Lock { ..lock_of("ann"), source: "hydraulic" }] {
+    expect broken_by("bo", locked_board(), state => state.locks.put(anns_key, changed))
+      == "a lock stays as it was hung"
+  }
+}

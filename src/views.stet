@@ -1,7 +1,7 @@
 // What clients are sent. These have types of their own, so that a field that's added to a stored
 // row isn't sent by accident.
 import json { Json }
-import ./state { State, Status, Turbine }
+import ./state { Lock, LockKey, State, Status, Turbine }
 
 pub data Who is Json { id: Text, name: Text }
 
@@ -21,4 +21,20 @@ pub fn turbine(state: State, id: Str, stored: Turbine) -> TurbineView {
     since: stored.since,
     set_by: stored.set_by.map(person_id => who(state, person_id)),
   }
+}
+
+pub data LockView is Json { id: Text, turbine: Text, source: Text, owner: Who, hung_at: Moment }
+
+pub fn lock(state: State, key: LockKey, stored: Lock) -> LockView {
+  LockView {
+    id: key.1,
+    turbine: key.0,
+    source: stored.source,
+    owner: who(state, stored.owner),
+    hung_at: stored.hung_at,
+  }
+}
+
+pub fn locks(state: State, rows: [(LockKey, Lock)]) -> List<LockView> {
+  rows.map(((key, stored)) => lock(state, key, stored))
 }
