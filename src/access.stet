@@ -3,12 +3,13 @@
 import error
 import ./state { Role, State }
 
-pub type Action = stop | hang
+pub type Action = stop | hang | restart
 
 table may(role: Role, action: Action) -> Bool {
-  _           | :stop => true
-  :technician | :hang => true
-  _           | _     => false
+  _           | :stop    => true
+  :technician | :hang    => true
+  :operator   | :restart => true
+  _           | _        => false
 }
 
 // Call this inside the change, so that it sees a revocation that has just been saved.

@@ -51,3 +51,18 @@ pub fn hang(edit state: State, by: Str, now: Moment, key: LockKey, source: Label
   state.locks.insert(key, lock)
   lock
 }
+
+pub type Restart = granted | locks_remain(List<(LockKey, Lock)>)
+
+pub fn restart(edit state: State, by: Str, now: Moment, turbine_id: Str) -> Restart {
+  access.permit(state, by, :restart)
+  turbine = find_turbine(state, turbine_id)
+  hanging = locks_on(state, turbine_id)
+  if not hanging.is_empty() { return :locks_remain(hanging) }
+  if turbine.status is :running {
+    fail error.conflict("The turbine is already running.", code: "already_running")
+  }
+
+  state.turbines.put(turbine_id, Turbine { ..turbine, status: :running, since: now, set_by: by })
+  :granted
+}

@@ -3,7 +3,7 @@ import json { Json }
 import server/http { Request, Response, SignedIn }
 import server/verbs { Verbs }
 import ./board
-import ./state { database, Label }
+import ./state { database, never_replayed, Label }
 import ./views { LockView }
 
 pub fn add_routes(edit router: http.Router<Text>) {
@@ -24,7 +24,7 @@ fn list(_: SignedIn<Text>, request: Request, turbine: Str) -> Locks {
 data NewLock is Json { source: Label }
 
 fn hang(caller: SignedIn<Text>, request: Request, turbine: Str, new: NewLock) -> Response {
-  database.write(request, caller, (state, tx) => {
+  database.write(request, never_replayed(caller), (state, tx) => {
     tx.allow_when_full()
     key = (Text(turbine), tx.new_id())
     lock = board.hang(edit state, tx.user_id, tx.now, key, new.source)

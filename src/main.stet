@@ -10,6 +10,7 @@ import server/http
 import server/saved_state
 import ./locks
 import ./people
+import ./restarts
 import ./state { admin_level, database }
 import ./turbines
 
@@ -17,6 +18,7 @@ fn add_routes(edit router: http.Router<Text>) {
   people.add_routes(edit router)
   turbines.add_routes(edit router)
   locks.add_routes(edit router)
+  restarts.add_routes(edit router)
   router.health("/healthz", () => true)
 }
 

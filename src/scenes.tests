@@ -44,6 +44,10 @@ pub fn try_hang(client: TestClient, turbine: Str, source: Str) -> Reply {
   client.post("/turbines/{turbine}/locks", json.object().put("source", source).finish())
 }
 
+pub fn try_restart(client: TestClient, turbine: Str) -> Reply {
+  client.post("/turbines/{turbine}/restart", "")
+}
+
 // The name on each of the locks that a reply lists.
 pub fn owners(reply: Reply) -> List<Text> {
   List.filled_by(reply.int_at("locks.size"), at => reply.text_at("locks.{at}.owner.name"))

@@ -3,6 +3,8 @@
 import error
 import json { Json }
 import unicode
+import server/http
+import server/rules
 import server/saved_state { Tx }
 import server/store
 
@@ -69,6 +71,12 @@ pub fn State.role_of(self, person_id: Str) -> Role? {
 
 pub const database = saved_state.Database<State>.new()
 
+// The author of a write to the board. The store would otherwise answer a repeated idempotency key
+// with its first response, and an old "restart granted" or "lock hung" may no longer be true.
+pub fn never_replayed(caller: http.SignedIn<Text>) -> rules.Actor<Text> {
+  rules.caller(caller).ignore_idempotency_key()
+}
+
 pub State is saved_state.Stored {
   fn check_caller(self, user: saved_state.AppUser, _now: Moment) {
     hash = user.key_hash else return
@@ -91,6 +99,22 @@ pub State is saved_state.Stored {
 
     turbines_stay = turbines.all_changes(before.turbines, (_, _, now) => now is not none)
     tx.guard_rule("a turbine is never removed", turbines_stay)
+
+    only_unlocked = turbines.all_changes(before.turbines, (id, _, now) => {
+      now?.status != some(:running) or locks.count_under(id) == 0
+    })
+
+    tx.guard_rule("a turbine runs only with no lock on it", only_unlocked)
+
+    by_operator = turbines.all_changes(
+      before.turbines,
+      (_, was, now) => match (was?.status, now?.status) {
+        (some(:stopped), some(:running)) => before.role_of(tx.user_id) == some(:operator)
+        else => true
+      },
+    )
+
+    tx.guard_rule("only an operator restarts a turbine", by_operator)
 
     only_while_stopped = locks.all_changes(before.locks, ((turbine_id, _), _, now) => {
       now is none or turbines.get(turbine_id)?.status == some(:stopped)

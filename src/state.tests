@@ -100,3 +100,15 @@ test "a lock stays as it was hung" {
       == "a lock stays as it was hung"
   }
 }
+
+fn set_running(edit state: State) { state.turbines.put("t1", turbine(:running)) }
+
+test "a turbine runs only with no lock on it" {
+  expect broken_by("olga", stopped_board(), set_running) == ""
+  expect broken_by("olga", locked_board(), set_running) == "a turbine runs only with no lock on it"
+}
+
+test "only an operator restarts a turbine" {
+  expect broken_by(each("ann", "sue", "admin", ""), stopped_board(), set_running)
+    == "only an operator restarts a turbine"
+}

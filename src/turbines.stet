@@ -5,7 +5,7 @@ import server/http { Request, Response, SignedIn, Staff }
 import server/verbs { Verbs }
 import ./board
 import ./paging { Page, Wanted }
-import ./state { database, Label, Sources, State, Turbine }
+import ./state { database, never_replayed, Label, Sources, State, Turbine }
 import ./views { TurbineView }
 
 pub fn add_routes(edit router: http.Router<Text>) {
@@ -64,7 +64,7 @@ fn add_source(admin: Staff<Text>, request: Request, turbine: Str, new: NewSource
 }
 
 fn stop(caller: SignedIn<Text>, request: Request, turbine: Str) -> Response {
-  database.write(request, caller, (state, tx) => {
+  database.write(request, never_replayed(caller), (state, tx) => {
     tx.allow_when_full()
     board.stop(edit state, tx.user_id, tx.now, turbine)
     http.json_of(200, view_of(state, turbine))
