@@ -1,7 +1,7 @@
 // Who may do what on the board. Everyone who is signed in may read all of it, and the
 // administrator's routes take a `Staff` caller.
 import error
-import ./state { Role, State }
+import ./state { Lock, Role, State }
 
 pub type Action = stop | hang | restart
 
@@ -16,5 +16,11 @@ table may(role: Role, action: Action) -> Bool {
 pub fn permit(state: State, person_id: Str, action: Action) {
   if not (state.role_of(person_id) is some(role) and may(role, action)) {
     fail error.forbidden("Your role doesn't allow that.", code: "wrong_role")
+  }
+}
+
+pub fn permit_owner(lock: Lock, person_id: Str) {
+  if lock.owner != person_id {
+    fail error.forbidden("Only its owner may remove a lock.", code: "not_your_lock")
   }
 }

@@ -2,7 +2,7 @@
 // `by`, and fails to refuse it. None of them knows about requests or the disk.
 import error
 import ./access
-import ./state { Label, Lock, LockKey, State, Turbine }
+import ./state { Label, Lock, LockKey, Released, State, Turbine }
 
 // This is far more than a crew hangs, and keeps a list of them all small enough to send.
 const max_locks_per_turbine = 1_000
@@ -50,6 +50,24 @@ pub fn hang(edit state: State, by: Str, now: Moment, key: LockKey, source: Label
   lock = Lock { owner: by, source, hung_at: now }
   state.locks.insert(key, lock)
   lock
+}
+
+fn find_lock(state: State, key: LockKey) -> Lock {
+  if state.locks.get(key) is some(lock) { return lock }
+  if not state.released.has(key) { fail error.not_found("There's no such lock.") }
+  fail error.conflict("That lock has been removed by its owner.", code: "lock_removed")
+}
+
+fn release(edit state: State, key: LockKey, record: Released) -> Released {
+  state.locks.remove(key)
+  state.released.insert(key, record)
+  record
+}
+
+pub fn remove(edit state: State, by: Str, now: Moment, key: LockKey) -> Released {
+  lock = find_lock(state, key)
+  access.permit_owner(lock, by)
+  release(edit state, key, Released { lock, at: now })
 }
 
 pub type Restart = granted | locks_remain(List<(LockKey, Lock)>)

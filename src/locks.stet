@@ -3,12 +3,15 @@ import json { Json }
 import server/http { Request, Response, SignedIn }
 import server/verbs { Verbs }
 import ./board
+import ./paging { Page, Wanted }
 import ./state { database, never_replayed, Label }
-import ./views { LockView }
+import ./views { LockView, ReleasedView }
 
 pub fn add_routes(edit router: http.Router<Text>) {
   router.read("GET /turbines/:turbine/locks", list)
   router.write("POST /turbines/:turbine/locks", hang)
+  router.write("DELETE /turbines/:turbine/locks/:id", remove)
+  router.read("GET /turbines/:turbine/history", history)
 }
 
 data Locks is Json { locks: List<LockView> }
@@ -29,5 +32,28 @@ fn hang(caller: SignedIn<Text>, request: Request, turbine: Str, new: NewLock) ->
     key = (Text(turbine), tx.new_id())
     lock = board.hang(edit state, tx.user_id, tx.now, key, new.source)
     http.json_of(201, views.lock(state, key, lock))
+  })
+}
+
+fn remove(caller: SignedIn<Text>, request: Request, turbine: Str, id: Str) -> Response {
+  key = (Text(turbine), Text(id))
+  database.write(request, never_replayed(caller), (state, tx) => {
+    record = board.remove(edit state, tx.user_id, tx.now, key)
+    http.json_of(200, views.released(state, key, record))
+  })
+}
+
+// The locks that have come off a turbine, starting with the one that was hung last.
+fn history(
+  _: SignedIn<Text>,
+  request: Request,
+  turbine: Str,
+  wanted: Wanted,
+) -> Page<ReleasedView> {
+  database.read(request, state => {
+    _ = board.find_turbine(state, turbine)
+    rows = state.released.all().under(turbine).reversed()
+    page = rows.page(wanted.from, wanted.limit, (key, record) => views.released(state, key, record))
+    Page { items: page.items, next: page.next }
   })
 }

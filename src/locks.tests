@@ -1,6 +1,7 @@
 import server/scenarios { kill, start }
 import ./scenes {
-  add_stopped_turbine, add_turbine, admin, enrolled, is_refusal, owners, try_hang, with_server,
+  add_stopped_turbine, add_turbine, admin, enrolled, hung, is_refusal, revoke_token, try_restart,
+  owners, try_hang, with_server,
 }
 
 with scenarios
@@ -9,8 +10,8 @@ test "each technician hangs their own lock on each source, and the locks survive
   with_server(() => {
     (ann, bo) = (enrolled("Ann", "technician"), enrolled("Bo", "technician"))
     for id in ["t1", "t10"] { add_stopped_turbine(id, ann) }
-    hung = try_hang(ann, "t1", "electrical")
-    expect hung.status() == 201 and hung.text_at("source") == "electrical"
+    reply = try_hang(ann, "t1", "electrical")
+    expect reply.status() == 201 and reply.text_at("source") == "electrical"
     expect try_hang(bo, "t1", "electrical").status() == 201
     expect try_hang(ann, "t1", "hydraulic").status() == 201
     expect is_refusal(try_hang(ann, "t1", "electrical"), 409, "already_locked")
@@ -41,5 +42,57 @@ test "only a technician hangs a lock" {
     for other in [sue, olga, admin()] {
       expect is_refusal(try_hang(other, "t1", "electrical"), 403, "wrong_role")
     }
+  })
+}
+
+test "a turbine restarts once each owner has removed each of their locks" {
+  with_server(() => {
+    (ann, bo) = (enrolled("Ann", "technician"), enrolled("Bo", "technician"))
+    olga = enrolled("Olga", "operator")
+    add_stopped_turbine("t1", ann)
+    locks = [(ann, "electrical"), (bo, "electrical"), (ann, "hydraulic")]
+    paths = locks.map(((owner, source)) => hung(owner, "t1", source))
+    for at, (owner, _) in locks {
+      expect owners(try_restart(olga, "t1")) == locks[at..].map(((left, _)) => left.name)
+      expect owner.delete(paths[at]).status() == 200
+    }
+
+    expect try_restart(olga, "t1").status() == 200
+  })
+}
+
+test "nobody else removes a lock, even under its owner's name after they're revoked" {
+  with_server(() => {
+    ann = enrolled("Ann", "technician")
+    add_stopped_turbine("t1", ann)
+    path = hung(ann, "t1", "electrical")
+    revoke_token(ann)
+    expect ann.delete(path).status() == 401
+
+    olga = enrolled("Olga", "operator")
+    for other in [enrolled("Ann", "technician"), enrolled("Sue", "supervisor"), olga, admin()] {
+      expect is_refusal(other.delete(path), 403, "not_your_lock")
+    }
+
+    expect owners(try_restart(olga, "t1")) == ["Ann"]
+  })
+}
+
+test "a repeated removal doesn't take off a later lock, and each is kept on record" {
+  with_server(() => {
+    ann = enrolled("Ann", "technician")
+    for id in ["t1", "t2"] { add_stopped_turbine(id, ann) }
+    first = hung(ann, "t1", "electrical")
+    expect ann.delete(first.replace("/t1/", "/t2/")).status() == 404
+    removed = ann.delete(first)
+    second = hung(ann, "t1", "electrical")
+    expect is_refusal(ann.delete(first), 409, "lock_removed")
+    expect ann.delete(second).status() == 200
+
+    latest = ann.get("/turbines/t1/history?limit=1")
+    expect second.ends_with(latest.text_at("items.0.lock.id"))
+    earlier = ann.get("/turbines/t1/history?from={latest.text_at("next")}")
+    expect earlier.json_at("items") == "[{removed.body}]"
+    expect ann.get("/turbines/t2/history").int_at("items.size") == 0
   })
 }

@@ -46,16 +46,16 @@ test "when a lock and a restart arrive together, exactly one succeeds" {
   with_server(() => {
     (ann, olga) = (enrolled("Ann", "technician"), enrolled("Olga", "operator"))
     add_stopped_turbine("t1", ann)
-    (hung, restarted) = simulate(only: [], () => {
+    (locked, restarted) = simulate(only: [], () => {
       tasks.all(() => try_hang(ann, "t1", "electrical"), () => try_restart(olga, "t1"))
     })
 
     (status, names) =
       (ann.get("/turbines/t1").text_at("status"), owners(ann.get("/turbines/t1/locks")))
-    if hung.status() == 201 {
+    if locked.status() == 201 {
       expect is_refusal(restarted, 409, "locks_remain") and status == "stopped" and names == ["Ann"]
     } else {
-      expect is_refusal(hung, 409, "turbine_running") and restarted.status() == 200
+      expect is_refusal(locked, 409, "turbine_running") and restarted.status() == 200
       expect status == "running" and names.is_empty()
     }
   })

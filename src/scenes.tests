@@ -44,6 +44,11 @@ pub fn try_hang(client: TestClient, turbine: Str, source: Str) -> Reply {
   client.post("/turbines/{turbine}/locks", json.object().put("source", source).finish())
 }
 
+// Hangs a lock, and returns its path.
+pub fn hung(technician: TestClient, turbine: Str, source: Str) -> Text {
+  "/turbines/{turbine}/locks/{try_hang(technician, turbine, source).text_at("id")}"
+}
+
 pub fn try_restart(client: TestClient, turbine: Str) -> Reply {
   client.post("/turbines/{turbine}/restart", "")
 }

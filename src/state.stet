@@ -55,11 +55,16 @@ pub type LockKey = (Text, Text)
 
 pub data Lock { owner: Text, source: Label, hung_at: Moment }
 
-// `locks` has only those that are hanging now.
+// The record of a lock that has come off.
+pub data Released { lock: Lock, at: Moment }
+
+// `locks` has those that are hanging now. One that comes off moves to `released`, under the same
+// key.
 pub type State {
   pub people: store.Table<Text, Person, store.InMemory, PersonIndexes> = store.Table(),
   pub turbines: store.Table<Text, Turbine> = store.Table(),
   pub locks: store.Table<LockKey, Lock> = store.Table(),
+  pub released: store.Table<LockKey, Released> = store.Table(),
 }
 
 pub State is store.Tables
@@ -86,7 +91,7 @@ pub State is saved_state.Stored {
   // This runs after every change, whichever route made it. If a rule is broken, nothing is saved.
   fn rules(before: State, after: State, edit tx: Tx) {
     // A new table won't compile until it's listed here.
-    State { people, turbines, locks } = after
+    State { people, turbines, locks, released } = after
 
     by_admin = people.all_changes(before.people, (_, _, _) => tx.role >= admin_level)
     tx.guard_rule("only the administrator changes who is enrolled", by_admin)
@@ -133,5 +138,19 @@ pub State is saved_state.Stored {
     as_hung =
       locks.all_changes(before.locks, (_, was, now) => was is none or now is none or was == now)
     tx.guard_rule("a lock stays as it was hung", as_hung)
+
+    rightly_released = locks.all_changes(before.locks, (key, was, now) => match (was, now) {
+      (some(lock), none) =>
+        released.get(key) is some(record) and record.lock == lock and lock.owner == tx.user_id
+      else => true
+    })
+
+    tx.guard_rule("a lock comes off only by its owner, and on record", rightly_released)
+
+    only_added = released.all_changes(before.released, (key, was, _) => {
+      was is none and before.locks.has(key) and not locks.has(key)
+    })
+
+    tx.guard_rule("the record only gains locks as they come off", only_added)
   }
 }

@@ -112,3 +112,34 @@ test "only an operator restarts a turbine" {
   expect broken_by(each("ann", "sue", "admin", ""), stopped_board(), set_running)
     == "only an operator restarts a turbine"
 }
+
+fn removed(owner: Str) -> Released { Released { lock: lock_of(owner), at: Moment.epoch() } }
+
+fn take_off(edit state: State, record: Released) {
+  state.locks.remove(anns_key)
+  state.released.insert(anns_key, record)
+}
+
+const release_rule = "a lock comes off only by its owner, and on record"
+
+test "only its owner removes a lock, and it goes on record as it was" {
+  expect broken_by("ann", locked_board(), state => take_off(edit state, removed("ann"))) == ""
+  expect broken_by("ann", locked_board(), state => state.locks.remove(anns_key)) == release_rule
+  expect broken_by("ann", locked_board(), state => take_off(edit state, removed("bo")))
+    == release_rule
+  for other in ["bo", "sue", "olga", "admin", ""] {
+    expect broken_by(other, locked_board(), state => take_off(edit state, removed("ann")))
+      == release_rule
+  }
+}
+
+test "the record only gains locks as they come off" {
+  rule = "the record only gains locks as they come off"
+  expect broken_by("ann", locked_board(), state => state.released.put(anns_key, removed("ann")))
+    == rule
+
+  var before = locked_board()
+  take_off(edit before, removed("ann"))
+  expect broken_by("ann", before, state => state.released.remove(anns_key)) == rule
+  expect broken_by("ann", before, state => state.released.put(anns_key, removed("bo"))) == rule
+}

@@ -1,7 +1,7 @@
 // What clients are sent. These have types of their own, so that a field that's added to a stored
 // row isn't sent by accident.
 import json { Json }
-import ./state { Lock, LockKey, State, Status, Turbine }
+import ./state { Lock, LockKey, Released, State, Status, Turbine }
 
 pub data Who is Json { id: Text, name: Text }
 
@@ -37,4 +37,10 @@ pub fn lock(state: State, key: LockKey, stored: Lock) -> LockView {
 
 pub fn locks(state: State, rows: [(LockKey, Lock)]) -> List<LockView> {
   rows.map(((key, stored)) => lock(state, key, stored))
+}
+
+pub data ReleasedView is Json { lock: LockView, released_at: Moment }
+
+pub fn released(state: State, key: LockKey, record: Released) -> ReleasedView {
+  ReleasedView { lock: lock(state, key, record.lock), released_at: record.at }
 }
