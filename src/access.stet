@@ -3,11 +3,12 @@
 import error
 import ./state { Lock, Role, State }
 
-pub type Action = stop | hang | restart
+pub type Action = stop | hang | approve | restart
 
 table may(role: Role, action: Action) -> Bool {
   _           | :stop    => true
   :technician | :hang    => true
+  :supervisor | :approve => true
   :operator   | :restart => true
   _           | _        => false
 }

@@ -2,7 +2,7 @@
 // `by`, and fails to refuse it. None of them knows about requests or the disk.
 import error
 import ./access
-import ./state { Label, Lock, LockKey, Released, State, Turbine }
+import ./state { Approval, Label, Lock, LockKey, Reason, Released, State, Turbine }
 
 // This is far more than a crew hangs, and keeps a list of them all small enough to send.
 const max_locks_per_turbine = 1_000
@@ -54,8 +54,11 @@ pub fn hang(edit state: State, by: Str, now: Moment, key: LockKey, source: Label
 
 fn find_lock(state: State, key: LockKey) -> Lock {
   if state.locks.get(key) is some(lock) { return lock }
-  if not state.released.has(key) { fail error.not_found("There's no such lock.") }
-  fail error.conflict("That lock has been removed by its owner.", code: "lock_removed")
+  record = state.released.get(key) else fail error.not_found("There's no such lock.")
+  fail match record.how {
+    :removed => error.conflict("That lock has been removed by its owner.", code: "lock_removed")
+    :overridden(_, _) => error.conflict("That lock has been overridden.", code: "lock_overridden")
+  }
 }
 
 fn release(edit state: State, key: LockKey, record: Released) -> Released {
@@ -67,7 +70,30 @@ fn release(edit state: State, key: LockKey, record: Released) -> Released {
 pub fn remove(edit state: State, by: Str, now: Moment, key: LockKey) -> Released {
   lock = find_lock(state, key)
   access.permit_owner(lock, by)
-  release(edit state, key, Released { lock, at: now })
+  release(edit state, key, Released { lock, how: :removed, at: now })
+}
+
+pub type Override = half_approved(Lock) | overridden(Released)
+
+pub fn approve(edit state: State, by: Str, now: Moment, key: LockKey, reason: Reason) -> Override {
+  access.permit(state, by, :approve)
+  lock = find_lock(state, key)
+  approval = Approval { supervisor: by, reason, at: now }
+  first = state.open_approval(lock, now) else {
+    approved = Lock { ..lock, approval }
+    state.locks.put(key, approved)
+    return :half_approved(approved)
+  }
+
+  if first.supervisor == by {
+    fail error.conflict("A different supervisor has to agree.", code: "already_approved")
+  }
+
+  :overridden(release(edit state, key, Released {
+    lock,
+    how: :overridden(first, approval),
+    at: now,
+  }))
 }
 
 pub type Restart = granted | locks_remain(List<(LockKey, Lock)>)

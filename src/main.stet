@@ -9,6 +9,7 @@ import server/config
 import server/http
 import server/saved_state
 import ./locks
+import ./overrides
 import ./people
 import ./restarts
 import ./state { admin_level, database }
@@ -18,6 +19,7 @@ fn add_routes(edit router: http.Router<Text>) {
   people.add_routes(edit router)
   turbines.add_routes(edit router)
   locks.add_routes(edit router)
+  overrides.add_routes(edit router)
   restarts.add_routes(edit router)
   router.health("/healthz", () => true)
 }

@@ -27,7 +27,8 @@ fn restart(caller: SignedIn<Text>, request: Request, turbine: Str) -> Response {
     match board.restart(edit state, tx.user_id, tx.now, turbine) {
       :granted =>
         http.json_of(200, views.turbine(state, turbine, board.find_turbine(state, turbine)))
-      :locks_remain(rows) => http.json(409, json.encode(refusal(views.locks(state, rows))))
+      :locks_remain(rows) =>
+        http.json(409, json.encode(refusal(views.hanging_locks(state, rows, tx.now))))
     }
   })
 }

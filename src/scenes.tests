@@ -49,6 +49,14 @@ pub fn hung(technician: TestClient, turbine: Str, source: Str) -> Text {
   "/turbines/{turbine}/locks/{try_hang(technician, turbine, source).text_at("id")}"
 }
 
+pub fn try_approve(
+  client: TestClient,
+  lock: Str,
+  reason: Str = "The owner has left the site",
+) -> Reply {
+  client.post("{lock}/override", json.object().put("reason", reason).finish())
+}
+
 pub fn try_restart(client: TestClient, turbine: Str) -> Reply {
   client.post("/turbines/{turbine}/restart", "")
 }

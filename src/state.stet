@@ -53,10 +53,23 @@ pub data Turbine { sources: Sources, status: Status, since: Moment, set_by: Text
 // A turbine's id, and then the lock's. Each lock that's hung gets a new id.
 pub type LockKey = (Text, Text)
 
-pub data Lock { owner: Text, source: Label, hung_at: Moment }
+pub type Reason = Text
+  where it.char_count() <= 2_000 and has_words(it),
+    "must have a letter, and at most 2,000 characters"
+
+pub data Approval { supervisor: Text, reason: Reason, at: Moment }
+
+// How long the first approval of an override waits for the second.
+pub const approval_window = 30m
+
+// The first approval of an override is kept in the lock itself, so that it can't outlast that lock.
+// It may have lapsed, so read it with `State.open_approval`.
+pub data Lock { owner: Text, source: Label, hung_at: Moment, approval: Approval? = none }
+
+pub type Release = removed | overridden(first: Approval, second: Approval)
 
 // The record of a lock that has come off.
-pub data Released { lock: Lock, at: Moment }
+pub data Released { lock: Lock, how: Release, at: Moment }
 
 // `locks` has those that are hanging now. One that comes off moves to `released`, under the same
 // key.
@@ -72,6 +85,14 @@ pub State is store.Tables
 pub fn State.role_of(self, person_id: Str) -> Role? {
   person = try @people.get(person_id)
   if person.is_revoked { none } else { person.role }
+}
+
+// Returns the lock's first approval, if a second supervisor could complete it now. One that's dated
+// in the future doesn't count, since the clock has been set back and its age is unknown.
+pub fn State.open_approval(self, lock: Lock, now: Moment) -> Approval? {
+  first = try lock.approval
+  is_in_time = first.at <= now < first.at + approval_window
+  if is_in_time and @role_of(first.supervisor) == some(:supervisor) { first } else { none }
 }
 
 pub const database = saved_state.Database<State>.new()
@@ -135,22 +156,59 @@ pub State is saved_state.Stored {
 
     tx.guard_rule("a lock is hung by the technician who owns it", hung_by_owner)
 
-    as_hung =
-      locks.all_changes(before.locks, (_, was, now) => was is none or now is none or was == now)
-    tx.guard_rule("a lock stays as it was hung", as_hung)
-
-    rightly_released = locks.all_changes(before.locks, (key, was, now) => match (was, now) {
-      (some(lock), none) =>
-        released.get(key) is some(record) and record.lock == lock and lock.owner == tx.user_id
+    as_hung = locks.all_changes(before.locks, (_, was, now) => match (was, now) {
+      (some(old_lock), some(lock)) => lock == Lock { ..old_lock, approval: lock.approval }
       else => true
     })
 
-    tx.guard_rule("a lock comes off only by its owner, and on record", rightly_released)
+    tx.guard_rule("a lock stays as it was hung", as_hung)
+
+    own_approval = locks.all_changes(before.locks, (_, was, now) => {
+      approval = now?.approval else return true
+      was is some(old_lock)
+        and (old_lock.approval == some(approval) or is_being_given(before, tx, approval))
+    })
+
+    tx.guard_rule(
+      "a supervisor approves for themselves, and only a lock that's already hung",
+      own_approval,
+    )
+
+    rightly_released = locks.all_changes(before.locks, (key, was, now) => match (was, now) {
+      (some(lock), none) => released.get(key) is some(record)
+        and record.lock == lock
+        and may_release(before, tx, lock, record.how)
+      else => true
+    })
+
+    tx.guard_rule(
+      "a lock comes off only by its owner or two supervisors, and on record",
+      rightly_released,
+    )
 
     only_added = released.all_changes(before.released, (key, was, _) => {
       was is none and before.locks.has(key) and not locks.has(key)
     })
 
     tx.guard_rule("the record only gains locks as they come off", only_added)
+  }
+}
+
+// Whether this is an approval that the change's own author gives now, as a supervisor.
+fn is_being_given(before: State, tx: Tx, approval: Approval) -> Bool {
+  approval.supervisor == tx.user_id
+    and approval.at == tx.now
+    and before.role_of(tx.user_id) == some(:supervisor)
+}
+
+// This doesn't call `open_approval`, so that a slip in one isn't a slip in both.
+fn may_release(before: State, tx: Tx, lock: Lock, how: Release) -> Bool {
+  match how {
+    :removed => lock.owner == tx.user_id
+    :overridden(first, second) => lock.approval == some(first)
+      and is_being_given(before, tx, second)
+      and first.supervisor != second.supervisor
+      and before.role_of(first.supervisor) == some(:supervisor)
+      and first.at <= second.at < first.at + approval_window
   }
 }

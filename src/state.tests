@@ -113,14 +113,16 @@ test "only an operator restarts a turbine" {
     == "only an operator restarts a turbine"
 }
 
-fn removed(owner: Str) -> Released { Released { lock: lock_of(owner), at: Moment.epoch() } }
+fn removed(owner: Str) -> Released {
+  Released { lock: lock_of(owner), how: :removed, at: Moment.epoch() }
+}
 
 fn take_off(edit state: State, record: Released) {
   state.locks.remove(anns_key)
   state.released.insert(anns_key, record)
 }
 
-const release_rule = "a lock comes off only by its owner, and on record"
+const release_rule = "a lock comes off only by its owner or two supervisors, and on record"
 
 test "only its owner removes a lock, and it goes on record as it was" {
   expect broken_by("ann", locked_board(), state => take_off(edit state, removed("ann"))) == ""
@@ -142,4 +144,50 @@ test "the record only gains locks as they come off" {
   take_off(edit before, removed("ann"))
   expect broken_by("ann", before, state => state.released.remove(anns_key)) == rule
   expect broken_by("ann", before, state => state.released.put(anns_key, removed("bo"))) == rule
+}
+
+fn approval(supervisor: Str, age: Duration = 0s) -> Approval {
+  Approval { supervisor, reason: "gone home", at: Moment.epoch() - age }
+}
+
+fn approved(first: Approval?) -> Lock { Lock { ..lock_of("ann"), approval: first } }
+
+test "a supervisor approves for themselves, and only a lock that's already hung" {
+  rule = "a supervisor approves for themselves, and only a lock that's already hung"
+  expect broken_by(
+    "sue",
+    locked_board(),
+    state => state.locks.put(anns_key, approved(approval("sue"))),
+  ) == ""
+  for (by, forged) in [
+    ("sue", approval("sam")),
+    ("bo", approval("bo")),
+    ("sue", approval("sue", -1h)),
+  ] {
+    expect broken_by(by, locked_board(), state => state.locks.put(anns_key, approved(forged)))
+      == rule
+  }
+
+  carried_over = approved(approval("sue"))
+  expect broken_by("ann", stopped_board(), state => state.locks.insert(anns_key, carried_over))
+    == rule
+}
+
+// Returns the rule that `by` breaks by overriding a lock that holds the approval `stored`.
+fn broken_by_override(by: Str, stored: Approval?, first: Approval, second: Approval) -> Text {
+  var before = stopped_board()
+  before.locks.insert(anns_key, approved(stored))
+  record = Released { lock: approved(stored), how: :overridden(first, second), at: Moment.epoch() }
+  broken_by(by, before, state => take_off(edit state, record))
+}
+
+test "an override takes two different supervisors, who each approve in time" {
+  (sue, sam, bo) = (approval("sue", 30m - 1ms), approval("sam"), approval("bo"))
+  expect broken_by_override("sam", sue, sue, sam) == ""
+  expect broken_by_override("sam", none, sue, sam) == release_rule
+  expect broken_by_override("sue", sue, sue, sam) == release_rule
+  expect broken_by_override("bo", sue, sue, bo) == release_rule
+  for first in [sam, bo, approval("sue", 30m), approval("sue", -1ms)] {
+    expect broken_by_override("sam", first, first, sam) == release_rule
+  }
 }

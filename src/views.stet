@@ -1,7 +1,7 @@
 // What clients are sent. These have types of their own, so that a field that's added to a stored
 // row isn't sent by accident.
 import json { Json }
-import ./state { Lock, LockKey, Released, State, Status, Turbine }
+import ./state { approval_window, Approval, Lock, LockKey, Released, State, Status, Turbine }
 
 pub data Who is Json { id: Text, name: Text }
 
@@ -23,9 +23,24 @@ pub fn turbine(state: State, id: Str, stored: Turbine) -> TurbineView {
   }
 }
 
-pub data LockView is Json { id: Text, turbine: Text, source: Text, owner: Who, hung_at: Moment }
+pub data ApprovalView is Json { supervisor: Who, reason: Text, at: Moment }
 
-pub fn lock(state: State, key: LockKey, stored: Lock) -> LockView {
+fn approval(state: State, stored: Approval) -> ApprovalView {
+  ApprovalView { supervisor: who(state, stored.supervisor), reason: stored.reason, at: stored.at }
+}
+
+pub data PendingOverride is Json { approval: ApprovalView, expires_at: Moment }
+
+pub data LockView is Json {
+  id: Text,
+  turbine: Text,
+  source: Text,
+  owner: Who,
+  hung_at: Moment,
+  pending_override: PendingOverride? = none,
+}
+
+fn lock(state: State, key: LockKey, stored: Lock) -> LockView {
   LockView {
     id: key.1,
     turbine: key.0,
@@ -35,12 +50,41 @@ pub fn lock(state: State, key: LockKey, stored: Lock) -> LockView {
   }
 }
 
-pub fn locks(state: State, rows: [(LockKey, Lock)]) -> List<LockView> {
-  rows.map(((key, stored)) => lock(state, key, stored))
+pub fn hanging_lock(state: State, key: LockKey, stored: Lock, now: Moment) -> LockView {
+  pending_override = state.open_approval(stored, now).map(first => {
+    PendingOverride { approval: approval(state, first), expires_at: first.at + approval_window }
+  })
+
+  LockView { ..lock(state, key, stored), pending_override }
 }
 
-pub data ReleasedView is Json { lock: LockView, released_at: Moment }
+pub fn hanging_locks(state: State, rows: [(LockKey, Lock)], now: Moment) -> List<LockView> {
+  rows.map(((key, stored)) => hanging_lock(state, key, stored, now))
+}
+
+pub type How = removed | overridden
+
+pub data ReleasedView is Json {
+  lock: LockView,
+  how: How,
+  released_at: Moment,
+  approvals: List<ApprovalView>,
+}
 
 pub fn released(state: State, key: LockKey, record: Released) -> ReleasedView {
-  ReleasedView { lock: lock(state, key, record.lock), released_at: record.at }
+  view = ReleasedView {
+    lock: lock(state, key, record.lock),
+    how: :removed,
+    released_at: record.at,
+    approvals: [],
+  }
+
+  match record.how {
+    :removed => view
+    :overridden(first, second) => ReleasedView {
+      ..view,
+      how: :overridden,
+      approvals: [approval(state, first), approval(state, second)],
+    }
+  }
 }

@@ -1,0 +1,29 @@
+// The routes by which two supervisors override a lock.
+import json { Json }
+import server/http { Request, Response, SignedIn }
+import server/verbs { Verbs }
+import ./board
+import ./state { database, never_replayed, Reason }
+import ./views
+
+pub fn add_routes(edit router: http.Router<Text>) {
+  router.write("POST /turbines/:turbine/locks/:id/override", approve)
+}
+
+data NewApproval is Json { reason: Reason }
+
+fn approve(
+  caller: SignedIn<Text>,
+  request: Request,
+  turbine: Str,
+  id: Str,
+  new: NewApproval,
+) -> Response {
+  key = (Text(turbine), Text(id))
+  database.write(request, never_replayed(caller), (state, tx) => {
+    match board.approve(edit state, tx.user_id, tx.now, key, new.reason) {
+      :half_approved(lock) => http.json_of(202, views.hanging_lock(state, key, lock, tx.now))
+      :overridden(record) => http.json_of(200, views.released(state, key, record))
+    }
+  })
+}

@@ -1,0 +1,127 @@
+import tasks
+import server/scenarios { TestClient, kill, move_clock, start }
+import ./scenes {
+  add_stopped_turbine, admin, enrolled, hung, is_refusal, owners, revoke_token, try_approve,
+  try_hang, try_restart, with_server,
+}
+
+with scenarios
+
+// `lock` is the path of Ann's lock on t1.
+data Site { ann: TestClient, sue: TestClient, sam: TestClient, olga: TestClient, lock: Text }
+
+fn with_anns_lock(scene: fn(Site)) {
+  with_server(() => {
+    ann = enrolled("Ann", "technician")
+    add_stopped_turbine("t1", ann)
+    scene(Site {
+      ann,
+      sue: enrolled("Sue", "supervisor"),
+      sam: enrolled("Sam", "supervisor"),
+      olga: enrolled("Olga", "operator"),
+      lock: hung(ann, "t1", "electrical"),
+    })
+  })
+}
+
+test "two supervisors override a lock, and both are on record with their reasons" {
+  with_anns_lock(site => {
+    expect try_approve(site.sue, site.lock, "Ann went home ill").status() == 202
+    refused = try_restart(site.olga, "t1")
+    expect owners(refused) == ["Ann"]
+    expect refused.text_at("locks.0.pending_override.approval.supervisor.name") == "Sue"
+
+    kill()
+    start([])
+    expect try_approve(site.sam, site.lock, "I searched the nacelle").status() == 200
+    expect try_restart(site.olga, "t1").status() == 200
+    expect is_refusal(site.ann.delete(site.lock), 409, "lock_overridden")
+
+    record = site.ann.get("/turbines/t1/history")
+    expect record.text_at("items.0.how") == "overridden"
+    expect record.text_at("items.0.approvals.0.supervisor.name") == "Sue"
+    expect record.text_at("items.0.approvals.0.reason") == "Ann went home ill"
+    expect record.text_at("items.0.approvals.1.supervisor.name") == "Sam"
+    expect record.text_at("items.0.approvals.1.reason") == "I searched the nacelle"
+  })
+}
+
+test "one supervisor can't approve twice, even at the same moment" {
+  with_anns_lock(site => {
+    replies = simulate(only: [], () => tasks.map_index(2, _ => try_approve(site.sue, site.lock)))
+    expect replies.any(reply => reply.status() == 202)
+    expect replies.any(reply => is_refusal(reply, 409, "already_approved"))
+    expect owners(try_restart(site.olga, "t1")) == ["Ann"]
+  })
+}
+
+test "an approval takes a supervisor and a reason" {
+  with_anns_lock(site => {
+    expect try_approve(site.sue, site.lock).status() == 202
+    for other in [site.ann, site.olga, admin()] {
+      expect is_refusal(try_approve(other, site.lock), 403, "wrong_role")
+    }
+
+    expect site.sam.post("{site.lock}/override", "\{}").status() == 400
+    for reason in ["", " \n", "-", "\u{200b}", "a".repeat(2_001)] {
+      expect try_approve(site.sam, site.lock, reason).status() == 400
+    }
+
+    expect owners(try_restart(site.olga, "t1")) == ["Ann"]
+  })
+}
+
+test "approvals of two different locks don't add up" {
+  with_anns_lock(site => {
+    expect try_approve(site.sue, site.lock).status() == 202
+    expect try_approve(site.sam, hung(site.ann, "t1", "hydraulic")).status() == 202
+    expect try_approve(site.sam, site.lock).status() == 200
+    expect try_restart(site.olga, "t1").text_at("locks.0.source") == "hydraulic"
+  })
+}
+
+test "no approval carries over to a lock that's hung later in the same place" {
+  with_anns_lock(site => {
+    expect try_approve(site.sue, site.lock).status() == 202
+    is_overridden = each(false, true)
+    gone = if is_overridden { try_approve(site.sam, site.lock) } else { site.ann.delete(site.lock) }
+    expect gone.status() == 200
+
+    later = hung(site.ann, "t1", "electrical")
+    code = if is_overridden { "lock_overridden" } else { "lock_removed" }
+    expect is_refusal(try_approve(site.sam, site.lock), 409, code)
+    expect try_approve(site.sam, later).status() == 202
+    expect owners(try_restart(site.olga, "t1")) == ["Ann"]
+  })
+}
+
+test "a first approval stays open for 30 minutes" {
+  with_anns_lock(site => {
+    expect try_approve(site.sue, site.lock).status() == 202
+    move_clock(each(30m, 24h * 3_650, -1h))
+    expect not site.ann.get("/turbines/t1/locks").contains("pending_override")
+    expect try_approve(site.sam, site.lock).status() == 202
+    move_clock(30m - 1s)
+    expect try_approve(site.sue, site.lock).status() == 200
+  })
+}
+
+test "a revoked supervisor's approval lapses, so enrolling again doesn't make them a second one" {
+  with_anns_lock(site => {
+    expect try_approve(site.sue, site.lock).status() == 202
+    revoke_token(site.sue)
+    expect try_approve(enrolled("Sue", "supervisor"), site.lock).status() == 202
+  })
+}
+
+test "a technician who retries after an override isn't told that their lock is still hung" {
+  with_anns_lock(site => {
+    ann = site.ann.with_header("idempotency-key", "the-same-key")
+    for lock in [site.lock, hung(ann, "t1", "hydraulic")] {
+      for supervisor in [site.sue, site.sam] { _ = try_approve(supervisor, lock) }
+    }
+
+    expect try_restart(site.olga, "t1").status() == 200
+    expect is_refusal(try_hang(ann, "t1", "hydraulic"), 409, "turbine_running")
+  })
+}
