@@ -96,6 +96,12 @@ pub fn approve(edit state: State, by: Str, now: Moment, key: LockKey, reason: Re
   }))
 }
 
+// Drops a first approval. That only keeps the lock on, so any supervisor may do it.
+pub fn call_off(edit state: State, by: Str, key: LockKey) {
+  access.permit(state, by, :call_off)
+  state.locks.put(key, Lock { ..find_lock(state, key), approval: none })
+}
+
 pub type Restart = granted | locks_remain(List<(LockKey, Lock)>)
 
 pub fn restart(edit state: State, by: Str, now: Moment, turbine_id: Str) -> Restart {

@@ -8,6 +8,7 @@ import ./views
 
 pub fn add_routes(edit router: http.Router<Text>) {
   router.write("POST /turbines/:turbine/locks/:id/override", approve)
+  router.write("DELETE /turbines/:turbine/locks/:id/override", call_off)
 }
 
 data NewApproval is Json { reason: Reason }
@@ -25,5 +26,13 @@ fn approve(
       :half_approved(lock) => http.json_of(202, views.hanging_lock(state, key, lock, tx.now))
       :overridden(record) => http.json_of(200, views.released(state, key, record))
     }
+  })
+}
+
+fn call_off(caller: SignedIn<Text>, request: Request, turbine: Str, id: Str) -> Response {
+  database.write(request, never_replayed(caller), (state, tx) => {
+    tx.allow_when_full()
+    board.call_off(edit state, tx.user_id, (turbine, id))
+    http.empty(204)
   })
 }

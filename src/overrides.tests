@@ -125,3 +125,16 @@ test "a technician who retries after an override isn't told that their lock is s
     expect is_refusal(try_hang(ann, "t1", "hydraulic"), 409, "turbine_running")
   })
 }
+
+test "any supervisor calls off a half-approved override, until it's complete" {
+  with_anns_lock(site => {
+    path = "{site.lock}/override"
+    expect try_approve(site.sue, site.lock).status() == 202
+    expect is_refusal(site.olga.delete(path), 403, "wrong_role")
+    expect each(site.sue, site.sam).delete(path).status() == 204
+
+    expect try_approve(site.sam, site.lock).status() == 202
+    expect try_approve(site.sue, site.lock).status() == 200
+    expect is_refusal(site.sam.delete(path), 409, "lock_overridden")
+  })
+}
