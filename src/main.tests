@@ -1,0 +1,109 @@
+// Tests of the whole server: under faults, with many callers at once, and with generated requests.
+import tasks
+import server/access_test { Customer }
+import server/request_search
+import server/scenarios { Reply, power_loss, start }
+import ./scenes {
+  add_stopped_turbine, admin, enrolled, hung, owners, try_approve, try_hang, try_restart,
+  with_server,
+}
+
+with scenarios
+
+fn has_status(reply: Reply, status: Int) -> Bool { reply.end is :status(sent) and sent == status }
+
+// This runs many times, each with a different fault inside `simulate`: a crash, a power loss, a
+// full disk or a failed sync, at each write and sync in turn. A call that's cut off has no status.
+test "whatever fails, an acknowledged lock is kept, and never beside a restart" {
+  with_server(() => {
+    crew = ["Ann", "Bo"].map(name => enrolled(name, "technician"))
+    olga = enrolled("Olga", "operator")
+    add_stopped_turbine("t1", olga)
+    (locked, restarted) = simulate(
+      () => tasks.all(
+        () => tasks.map_index(2, at => try_hang(crew[at], "t1", "electrical")),
+        () => try_restart(olga, "t1"),
+      )
+    )
+
+    // One more write shows that nothing is built on bytes that a failed sync left behind.
+    add_stopped_turbine("t2", olga)
+    power_loss()
+    start([])
+
+    names = owners(olga.get("/turbines/t1/locks"))
+    is_running = olga.get("/turbines/t1").text_at("status") == "running"
+    for at, reply in locked {
+      if has_status(reply, 201) { expect names.has(crew[at].name) }
+    }
+
+    if has_status(restarted, 200) { expect is_running }
+    if is_running { expect names.is_empty() }
+  })
+}
+
+test "whatever fails, a lock that two supervisors and its owner go for comes off once, on record" {
+  with_server(() => {
+    ann = enrolled("Ann", "technician")
+    supervisors = ["Sue", "Sam"].map(name => enrolled(name, "supervisor"))
+    add_stopped_turbine("t1", ann)
+    lock = hung(ann, "t1", "electrical")
+    (approvals, removal) = simulate(
+      () => tasks.all(
+        () => tasks.map_index(2, at => try_approve(supervisors[at], lock)),
+        () => ann.delete(lock),
+      )
+    )
+
+    history = ann.get("/turbines/t1/history")
+    expect history.int_at("items.size") + owners(ann.get("/turbines/t1/locks")).size == 1
+    if has_status(removal, 200) { expect history.text_at("items.0.how") == "removed" }
+    if approvals.any(reply => has_status(reply, 200)) {
+      expect history.int_at("items.0.approvals.size") == 2
+    }
+  })
+}
+
+// Takes a turbine through every state, so that the generated requests can reach each of them.
+fn set_up_crew(name: Str) -> Customer {
+  (technician, operator) =
+    (enrolled("{name} tech", "technician"), enrolled("{name} op", "operator"))
+  (first, second) = (enrolled("{name} sue", "supervisor"), enrolled("{name} sam", "supervisor"))
+  turbine = "{name}-1"
+  add_stopped_turbine(turbine, technician)
+  _ = admin().post("/turbines/{turbine}/sources", `{"source":"yaw"}`)
+  _ = technician.delete(hung(technician, turbine, "yaw"))
+  overridden = hung(technician, turbine, "hydraulic")
+  for supervisor in [first, second] { _ = try_approve(supervisor, overridden) }
+  _ = try_restart(operator, turbine)
+  _ = technician.post("/turbines/{turbine}/stop", "")
+  _ = try_approve(first, hung(technician, turbine, "electrical"))
+
+  locks = "/turbines/:turbine/locks"
+  overriding = "POST DELETE {locks}/:id/override"
+  restarting = "POST /turbines/:turbine/restart"
+  Customer {
+    people: [technician, first, second, operator],
+    staff: [admin()],
+    staff_only: ["/people/*", "POST /turbines", "POST /turbines/:turbine/sources"],
+    refused: [
+      (technician, overriding),
+      (technician, restarting),
+      (first, "POST {locks}"),
+      (first, "DELETE {locks}/:id"),
+      (first, restarting),
+      (operator, "POST DELETE {locks}/*"),
+    ],
+  }
+}
+
+// Everyone works on one board, so this tests only sign-in and the roles.
+test "each route refuses strangers and the wrong roles" {
+  set_time_limit(5m)
+  access_test.run(with_server, set_up_crew, [:shared("/*")])
+}
+
+test "no sequence of requests breaks a rule, panics or gets a 500" (seed: request_search.Seed) {
+  set_time_limit(5m)
+  request_search.run(with_server, seed, set_up_crew)
+}
