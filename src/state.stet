@@ -95,6 +95,15 @@ pub fn State.open_approval(self, lock: Lock, now: Moment) -> Approval? {
   if is_in_time and @role_of(first.supervisor) == some(:supervisor) { first } else { none }
 }
 
+// Nobody's lock is on a turbine that may be turning. Every change is proved to keep this true.
+spec fn State.is_safe(self) -> Bool {
+  every key: LockKey {
+    if @locks.row(key) is not none { @turbines.row(key.0)?.status == some(:stopped) }
+  }
+}
+
+pub proof fn new_board_is_safe() { claim State {}.is_safe() }
+
 pub const database = saved_state.Database<State>.new()
 
 // The author of a write to the board. The store would otherwise answer a repeated idempotency key
@@ -121,10 +130,13 @@ pub State is saved_state.Stored {
       was is none or (was is some(person) and now == some(Person { ..person, is_revoked: true }))
     })
 
-    tx.guard_rule("a person can be revoked, but not otherwise changed", only_revoked)
+    kept_only_revoked =
+      tx.keeps_rule("a person can be revoked, but not otherwise changed", only_revoked)
+    proved require kept_only_revoked
 
     turbines_stay = turbines.all_changes(before.turbines, (_, _, now) => now is not none)
-    tx.guard_rule("a turbine is never removed", turbines_stay)
+    kept_turbines_stay = tx.keeps_rule("a turbine is never removed", turbines_stay)
+    proved require kept_turbines_stay
 
     only_unlocked = turbines.all_changes(before.turbines, (id, _, now) => {
       now?.status != some(:running) or locks.count_under(id) == 0
@@ -140,7 +152,8 @@ pub State is saved_state.Stored {
       },
     )
 
-    tx.guard_rule("only an operator restarts a turbine", by_operator)
+    kept_by_operator = tx.keeps_rule("only an operator restarts a turbine", by_operator)
+    proved require kept_by_operator
 
     only_while_stopped = locks.all_changes(before.locks, ((turbine_id, _), _, now) => {
       now is none or turbines.get(turbine_id)?.status == some(:stopped)
@@ -154,14 +167,17 @@ pub State is saved_state.Stored {
       else => true
     })
 
-    tx.guard_rule("a lock is hung by the technician who owns it", hung_by_owner)
+    kept_hung_by_owner =
+      tx.keeps_rule("a lock is hung by the technician who owns it", hung_by_owner)
+    proved require kept_hung_by_owner
 
     as_hung = locks.all_changes(before.locks, (_, was, now) => match (was, now) {
       (some(old_lock), some(lock)) => lock == Lock { ..old_lock, approval: lock.approval }
       else => true
     })
 
-    tx.guard_rule("a lock stays as it was hung", as_hung)
+    kept_as_hung = tx.keeps_rule("a lock stays as it was hung", as_hung)
+    proved require kept_as_hung
 
     own_approval = locks.all_changes(before.locks, (_, was, now) => {
       approval = now?.approval else return true
@@ -169,10 +185,11 @@ pub State is saved_state.Stored {
         and (old_lock.approval == some(approval) or is_being_given(before, tx, approval))
     })
 
-    tx.guard_rule(
+    kept_own_approval = tx.keeps_rule(
       "a supervisor approves for themselves, and only a lock that's already hung",
       own_approval,
     )
+    proved require kept_own_approval
 
     rightly_released = locks.all_changes(before.locks, (key, was, now) => match (was, now) {
       (some(lock), none) => released.get(key) is some(record)
@@ -181,16 +198,23 @@ pub State is saved_state.Stored {
       else => true
     })
 
-    tx.guard_rule(
+    kept_rightly_released = tx.keeps_rule(
       "a lock comes off only by its owner or two supervisors, and on record",
       rightly_released,
     )
+    proved require kept_rightly_released
 
     only_added = released.all_changes(before.released, (key, was, _) => {
       was is none and before.locks.has(key) and not locks.has(key)
     })
 
-    tx.guard_rule("the record only gains locks as they come off", only_added)
+    kept_only_added = tx.keeps_rule("the record only gains locks as they come off", only_added)
+    proved require kept_only_added
+
+    // This proves what `only_unlocked` and `only_while_stopped` guard. Only tests skip the proof.
+    if not tx.skips_proof {
+      proved require if before.is_safe() { after.is_safe() }
+    }
   }
 }
 
