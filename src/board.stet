@@ -2,10 +2,19 @@
 // `by`, and fails to refuse it. None of them knows about requests or the disk.
 import error
 import ./access
-import ./state { Approval, Label, Lock, LockKey, Reason, Released, State, Turbine }
+import ./state { Approval, Label, Lock, LockKey, Reason, Released, Role, State, Turbine }
 
 // This is far more than a crew hangs, and keeps a list of them all small enough to send.
 const max_locks_per_turbine = 1_000
+
+// The claims use these two, and not the functions that the code decides by.
+spec fn is_a(state: State, person_id: Str, role: Role) -> Bool {
+  state.people.row(person_id) is some(person) and person.role == role and not person.is_revoked
+}
+
+spec fn is_stopped(state: State, turbine_id: Str) -> Bool {
+  state.turbines.row(turbine_id)?.status == some(:stopped)
+}
 
 pub fn find_turbine(state: State, turbine_id: Str) -> Turbine {
   state.turbines.get(turbine_id) else fail error.not_found("There's no such turbine.")
@@ -25,6 +34,12 @@ pub fn locks_on(state: State, turbine_id: Str) -> List<(LockKey, Lock)> {
 }
 
 pub fn hang(edit state: State, by: Str, now: Moment, key: LockKey, source: Label) -> Lock {
+  // A technician who is told that their lock is hung has it on a stopped turbine.
+  claim if succeeds {
+    is_stopped(state, key.0)
+      and state.locks.row(key) == some(Lock { owner: by, source, hung_at: now, approval: none })
+  }
+
   access.permit(state, by, :hang)
   turbine = find_turbine(state, key.0)
   if not turbine.sources.has(source) {
@@ -68,6 +83,11 @@ fn release(edit state: State, key: LockKey, record: Released) -> Released {
 }
 
 pub fn remove(edit state: State, by: Str, now: Moment, key: LockKey) -> Released {
+  // Its owner can always remove a lock, and nobody else can.
+  claim succeeds == ((old state).locks.row(key) is some(hung) and hung.owner == by)
+  claim if succeeds { state.locks.row(key) is none }
+  claim state.locks.differs_only_at((old state).locks, key)
+
   lock = find_lock(state, key)
   access.permit_owner(lock, by)
   release(edit state, key, Released { lock, how: :removed, at: now })
@@ -76,6 +96,28 @@ pub fn remove(edit state: State, by: Str, now: Moment, key: LockKey) -> Released
 pub type Override = half_approved(Lock) | overridden(Released)
 
 pub fn approve(edit state: State, by: Str, now: Moment, key: LockKey, reason: Reason) -> Override {
+  // A second supervisor who agrees within 30 minutes always takes the lock off, and nothing else
+  // does.
+  claim (succeeds and result is :overridden(_))
+    == (is_a(old state, by, :supervisor)
+      and (old state).locks.row(key)?.approval is some(earlier)
+      and earlier.supervisor != by
+      and is_a(old state, earlier.supervisor, :supervisor)
+      and earlier.at <= now < earlier.at + 30m)
+
+  // The approval is saved with its reason, for this lock alone.
+  claim if succeeds {
+    given = Approval { supervisor: by, reason, at: now }
+    match result {
+      :half_approved(_) => state.locks.row(key)?.approval == some(given)
+      :overridden(_) => state.locks.row(key) is none
+        and state.released.row(key)?.how is some(:overridden(_, second))
+        and second == given
+    }
+  }
+
+  claim state.locks.differs_only_at((old state).locks, key)
+
   access.permit(state, by, :approve)
   lock = find_lock(state, key)
   approval = Approval { supervisor: by, reason, at: now }
@@ -105,6 +147,29 @@ pub fn call_off(edit state: State, by: Str, key: LockKey) {
 pub type Restart = granted | locks_remain(List<(LockKey, Lock)>)
 
 pub fn restart(edit state: State, by: Str, now: Moment, turbine_id: Str) -> Restart {
+  // An operator's restart of a stopped turbine is granted exactly when no lock is on it.
+  claim (succeeds and result is :granted)
+    == (is_a(old state, by, :operator)
+      and is_stopped(old state, turbine_id)
+      and (old state).locks.count_under(turbine_id) == 0)
+
+  // A grant leaves the turbine running, so that `hang` refuses whoever comes next.
+  claim if succeeds and result is :granted { not is_stopped(state, turbine_id) }
+
+  // A refusal lists every lock on the turbine, and no others.
+  claim if is_a(old state, by, :operator) and is_stopped(old state, turbine_id) { succeeds }
+  claim if succeeds and result is :locks_remain(listed) {
+    every key: LockKey {
+      if key.0 == turbine_id and state.locks.row(key) is some(lock) { listed.has((key, lock)) }
+    }
+  }
+
+  claim if succeeds and result is :locks_remain(listed) {
+    every row in listed {
+      row.0.0 == turbine_id and state.locks.row(row.0) == some(row.1)
+    }
+  }
+
   access.permit(state, by, :restart)
   turbine = find_turbine(state, turbine_id)
   hanging = locks_on(state, turbine_id)
