@@ -83,6 +83,12 @@ pub type State {
 pub State is store.Tables
 
 pub fn State.role_of(self, person_id: Str) -> Role? {
+  // The rules and the routes both go by this, so it has a claim of its own.
+  claim every role: Role {
+    (result == some(role))
+      == (@people.row(person_id) is some(row) and row.role == role and not row.is_revoked)
+  }
+
   person = try @people.get(person_id)
   if person.is_revoked { none } else { person.role }
 }
