@@ -13,3 +13,15 @@
 5. If my lock and a restart arrive together, only one succeeds. A running turbine never has a lock on it.
 6. Once I'm told that my lock is hung, no crash or power failure loses it.
 7. Only technicians hang locks, only supervisors approve overrides, and only operators restart.
+
+## Other rules
+- A technician has at most one lock on each source. A second gets 409 `already_locked`.
+- A write to a lock, an override or a turbine's status ignores `idempotency-key`, since an old "granted" or "hung" may no longer be true. A retry is answered from the board as it is now, such as with 409 `already_running`, `lock_removed` or `lock_overridden`.
+- A first approval also lapses if its supervisor is revoked, or while the clock is set back to before it was given. The next approval is then a first one. The 30 minutes are by the machine's clock, so setting that back into them opens a lapsed approval again.
+- Approving again while your own approval is open gets 409 `already_approved`, and doesn't extend it.
+- The history shows only the approvals that took a lock off, and starts with the lock that was hung last. It's never trimmed. A turbine shows only its latest stop or restart.
+- A lost token can't be replaced, since whoever replaced it could remove that person's locks. Revoke them and enroll them again. They're then a new person, so their old locks need an override.
+- Two people who aren't revoked can't have the same name, ignoring case and spaces at either end.
+- The administrator can read the board, but can't stop, lock, override or restart.
+- Turbines and sources are never removed or renamed. Their names are 1 to 64 of a-z, 0-9 and `-`.
+- A turbine has 1 to 50 sources, and at most 1,000 locks at once. A person's name has at most 100 characters and a reason at most 2,000, and each needs a letter.
