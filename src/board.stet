@@ -7,7 +7,7 @@ import ./state { Approval, Label, Lock, LockKey, Reason, Released, Role, State, 
 // This is far more than a crew hangs, and keeps a list of them all small enough to send.
 const max_locks_per_turbine = 1_000
 
-// The claims use these two, and not the functions that the code decides by.
+// The claims use these spec functions, and not the functions that the code decides by.
 spec fn is_a(state: State, person_id: Str, role: Role) -> Bool {
   state.people.row(person_id) is some(person) and person.role == role and not person.is_revoked
 }
@@ -16,12 +16,38 @@ spec fn is_stopped(state: State, turbine_id: Str) -> Bool {
   state.turbines.row(turbine_id)?.status == some(:stopped)
 }
 
+spec fn is_on_crew(state: State, person_id: Str) -> Bool {
+  state.people.row(person_id) is some(person) and not person.is_revoked
+}
+
+spec fn has_own_lock(state: State, person_id: Str, turbine_id: Str, source: Label) -> Bool {
+  any key: LockKey {
+    key.0 == turbine_id
+      and state.locks.row(key) is some(lock)
+      and lock.owner == person_id
+      and lock.source == source
+  }
+}
+
 pub fn find_turbine(state: State, turbine_id: Str) -> Turbine {
   state.turbines.get(turbine_id) else fail error.not_found("There's no such turbine.")
 }
 
 // Several technicians may each report the same stop, so a second report isn't refused.
 pub fn stop(edit state: State, by: Str, now: Moment, turbine_id: Str) {
+  // Anyone on the crew can always report a stop, and the first report is the one that's kept.
+  claim succeeds == (is_on_crew(old state, by) and (old state).turbines.row(turbine_id) is not none)
+  claim if succeeds and (old state).turbines.row(turbine_id) is some(was) {
+    state.turbines.row(turbine_id) == some(match was.status {
+      :running => Turbine { sources: was.sources, status: :stopped, since: now, set_by: by }
+      :stopped => was
+    })
+  }
+
+  // It touches no lock, and no other turbine.
+  claim state.turbines.differs_only_at((old state).turbines, turbine_id)
+  claim identical(state, State { ..old state, turbines: state.turbines })
+
   access.permit(state, by, :stop)
   turbine = find_turbine(state, turbine_id)
   if turbine.status is :stopped { return }
@@ -34,11 +60,25 @@ pub fn locks_on(state: State, turbine_id: Str) -> List<(LockKey, Lock)> {
 }
 
 pub fn hang(edit state: State, by: Str, now: Moment, key: LockKey, source: Label) -> Lock {
+  // A technician's lock on a source of a stopped turbine is accepted, unless theirs is already
+  // there or the turbine has 1,000. No other lock is.
+  claim succeeds
+    == (is_a(old state, by, :technician)
+      and is_stopped(old state, key.0)
+      and (old state).turbines.row(key.0) is some(found)
+      and found.sources.has(source)
+      and not has_own_lock(old state, by, key.0, source)
+      and (old state).locks.count_under(key.0) < 1_000)
+
   // A technician who is told that their lock is hung has it on a stopped turbine.
   claim if succeeds {
     is_stopped(state, key.0)
       and state.locks.row(key) == some(Lock { owner: by, source, hung_at: now, approval: none })
   }
+
+  // It touches nothing but the new lock.
+  claim state.locks.differs_only_at((old state).locks, key)
+  claim identical(state, State { ..old state, locks: state.locks })
 
   access.permit(state, by, :hang)
   turbine = find_turbine(state, key.0)
@@ -51,7 +91,9 @@ pub fn hang(edit state: State, by: Str, now: Moment, key: LockKey, source: Label
   }
 
   hanging = locks_on(state, key.0)
+  prove every row in hanging { row.0.0 == key.0 and state.locks.row(row.0) == some(row.1) }
   if hanging.any(((_, lock)) => lock.owner == by and lock.source == source) {
+    prove has_own_lock(state, by, key.0, source)
     fail error.conflict("Your lock is already on that source.", code: "already_locked")
   }
 
@@ -140,6 +182,17 @@ pub fn approve(edit state: State, by: Str, now: Moment, key: LockKey, reason: Re
 
 // Drops a first approval. That only keeps the lock on, so any supervisor may do it.
 pub fn call_off(edit state: State, by: Str, key: LockKey) {
+  // A supervisor can always call off the override of a lock that's still on. The lock stays as it
+  // was hung, with no approval.
+  claim succeeds == (is_a(old state, by, :supervisor) and (old state).locks.row(key) is not none)
+  claim if succeeds and (old state).locks.row(key) is some(was) {
+    state.locks.row(key) == some(Lock { ..was, approval: none })
+  }
+
+  // It touches no other lock or approval, no turbine and no record.
+  claim state.locks.differs_only_at((old state).locks, key)
+  claim identical(state, State { ..old state, locks: state.locks })
+
   access.permit(state, by, :call_off)
   state.locks.put(key, Lock { ..find_lock(state, key), approval: none })
 }
