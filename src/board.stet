@@ -128,7 +128,14 @@ pub fn remove(edit state: State, by: Str, now: Moment, key: LockKey) -> Released
   // Its owner can always remove a lock, and nobody else can.
   claim succeeds == ((old state).locks.row(key) is some(hung) and hung.owner == by)
   claim if succeeds { state.locks.row(key) is none }
+  claim if succeeds and (old state).locks.row(key) is some(hung) {
+    result == Released { lock: hung, how: :removed, at: now }
+      and state.released.row(key) == some(result)
+  }
+
+  // It touches no other lock, and no turbine.
   claim state.locks.differs_only_at((old state).locks, key)
+  claim identical(state.turbines, (old state).turbines)
 
   lock = find_lock(state, key)
   access.permit_owner(lock, by)
@@ -138,6 +145,14 @@ pub fn remove(edit state: State, by: Str, now: Moment, key: LockKey) -> Released
 pub type Override = half_approved(Lock) | overridden(Released)
 
 pub fn approve(edit state: State, by: Str, now: Moment, key: LockKey, reason: Reason) -> Override {
+  // A supervisor can always approve a lock that's on, unless their own approval is still open.
+  claim succeeds
+    == (is_a(old state, by, :supervisor)
+      and (old state).locks.row(key) is some(hung)
+      and not (hung.approval is some(own)
+        and own.supervisor == by
+        and own.at <= now < own.at + 30m))
+
   // A second supervisor who agrees within 30 minutes always takes the lock off, and nothing else
   // does.
   claim (succeeds and result is :overridden(_))
@@ -158,7 +173,17 @@ pub fn approve(edit state: State, by: Str, now: Moment, key: LockKey, reason: Re
     }
   }
 
+  // What's returned for the reply is what was saved.
+  claim if succeeds {
+    match result {
+      :half_approved(shown) => state.locks.row(key) == some(shown)
+      :overridden(shown) => state.released.row(key) == some(shown)
+    }
+  }
+
+  // It touches no other lock, and no turbine.
   claim state.locks.differs_only_at((old state).locks, key)
+  claim identical(state.turbines, (old state).turbines)
 
   access.permit(state, by, :approve)
   lock = find_lock(state, key)
@@ -208,6 +233,15 @@ pub fn restart(edit state: State, by: Str, now: Moment, turbine_id: Str) -> Rest
 
   // A grant leaves the turbine running, so that `hang` refuses whoever comes next.
   claim if succeeds and result is :granted { not is_stopped(state, turbine_id) }
+  claim if succeeds and result is :granted and (old state).turbines.row(turbine_id) is some(was) {
+    state.turbines.row(turbine_id)
+      == some(Turbine { sources: was.sources, status: :running, since: now, set_by: by })
+  }
+
+  // A grant touches no lock and no other turbine, and a refusal touches nothing.
+  claim state.turbines.differs_only_at((old state).turbines, turbine_id)
+  claim identical(state, State { ..old state, turbines: state.turbines })
+  claim if fails or result is not :granted { identical(state, old state) }
 
   // A refusal lists every lock on the turbine, and no others.
   claim if is_a(old state, by, :operator) and is_stopped(old state, turbine_id) { succeeds }
