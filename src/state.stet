@@ -108,7 +108,19 @@ spec fn State.is_safe(self) -> Bool {
   }
 }
 
-pub proof fn new_board_is_safe() { claim State {}.is_safe() }
+// Every lock is on one of its turbine's sources. Every change is proved to keep this true too.
+spec fn State.has_no_stray_lock(self) -> Bool {
+  every key: LockKey {
+    if @locks.row(key) is some(lock) {
+      @turbines.row(key.0) is some(turbine) and turbine.sources.has(lock.source)
+    }
+  }
+}
+
+pub proof fn new_board_is_safe() {
+  claim State {}.is_safe()
+  claim State {}.has_no_stray_lock()
+}
 
 pub const database = saved_state.Database<State>.new()
 
@@ -144,6 +156,15 @@ pub State is saved_state.Stored {
     kept_turbines_stay = tx.keeps_rule("a turbine is never removed", turbines_stay)
     proved require kept_turbines_stay
 
+    sources_stay = turbines.all_changes(before.turbines, (_, was, now) => match (was, now) {
+      (some(old_turbine), some(turbine)) =>
+        old_turbine.sources.all(source => turbine.sources.has(source))
+      else => true
+    })
+
+    kept_sources_stay = tx.keeps_rule("a source is never removed or renamed", sources_stay)
+    proved require kept_sources_stay
+
     only_unlocked = turbines.all_changes(before.turbines, (id, _, now) => {
       now?.status != some(:running) or locks.count_under(id) == 0
     })
@@ -166,6 +187,15 @@ pub State is saved_state.Stored {
     })
 
     tx.guard_rule("a lock hangs only on a stopped turbine", only_while_stopped)
+
+    on_a_source = locks.all_changes(before.locks, ((turbine_id, _), was, now) => match (was, now) {
+      (none, some(lock)) =>
+        turbines.get(turbine_id) is some(turbine) and turbine.sources.has(lock.source)
+      else => true
+    })
+
+    kept_on_a_source = tx.keeps_rule("a lock is hung on one of its turbine's sources", on_a_source)
+    proved require kept_on_a_source
 
     hung_by_owner = locks.all_changes(before.locks, (_, was, now) => match (was, now) {
       (none, some(lock)) =>
@@ -217,9 +247,11 @@ pub State is saved_state.Stored {
     kept_only_added = tx.keeps_rule("the record only gains locks as they come off", only_added)
     proved require kept_only_added
 
-    // This proves what `only_unlocked` and `only_while_stopped` guard. Only tests skip the proof.
+    // The first of these proves what `only_unlocked` and `only_while_stopped` guard. Only tests
+    // skip the proofs.
     if not tx.skips_proof {
       proved require if before.is_safe() { after.is_safe() }
+      proved require if before.has_no_stray_lock() { after.has_no_stray_lock() }
     }
   }
 }

@@ -63,6 +63,21 @@ test "a turbine is never removed" {
     == "a turbine is never removed"
 }
 
+fn set_sources(edit state: State, sources: Sources) {
+  state.turbines.put("t1", Turbine { ..turbine(:stopped), sources })
+}
+
+test "a source can be added, but is never removed or renamed" {
+  more: Sources = ["electrical", "hydraulic", "yaw"]
+  expect broken_by("admin", stopped_board(), state => set_sources(edit state, more)) == ""
+
+  changes: List<Sources> = [["electrical"], ["electrical", "yaw"], ["electrical", "yaw", "pitch"]]
+  for sources in changes {
+    expect broken_by("admin", stopped_board(), state => set_sources(edit state, sources))
+      == "a source is never removed or renamed"
+  }
+}
+
 const anns_key: LockKey = ("t1", "lock-1")
 
 fn lock_of(owner: Str) -> Lock {
@@ -83,6 +98,15 @@ test "a lock hangs only on a stopped turbine" {
     expect broken_by("ann", before, state => state.locks.insert(anns_key, lock_of("ann")))
       == "a lock hangs only on a stopped turbine"
   }
+}
+
+test "a lock is hung on one of its own turbine's sources" {
+  var before = stopped_board()
+  before.turbines.insert("t2", Turbine { ..turbine(:stopped), sources: ["yaw"] })
+  lock = Lock { ..lock_of("ann"), source: "yaw" }
+  expect broken_by("ann", before, state => state.locks.insert(("t2", "lock-1"), lock)) == ""
+  expect broken_by("ann", before, state => state.locks.insert(("t1", "lock-1"), lock))
+    == "a lock is hung on one of its turbine's sources"
 }
 
 test "a lock is hung by the technician who owns it" {
