@@ -182,6 +182,25 @@ pub State is saved_state.Stored {
     kept_by_operator = tx.keeps_rule("only an operator restarts a turbine", by_operator)
     proved require kept_by_operator
 
+    status_signed = turbines.all_changes(before.turbines, (_, was, now) => match (was, now) {
+      (none, some(turbine)) => turbine.status is :running and turbine.set_by is none
+      (some(old_turbine), some(turbine)) =>
+        is_status_kept_or_signed(before, tx, old_turbine, turbine)
+      else => true
+    })
+
+    kept_status_signed = tx.keeps_rule(
+      "a turbine starts as running, and only the crew changes that, in their own name",
+      status_signed,
+    )
+    proved require kept_status_signed
+
+    added_by_admin = turbines.all_changes(before.turbines, (_, was, now) => {
+      was?.sources == now?.sources or tx.role >= admin_level
+    })
+
+    tx.guard_rule("only the administrator adds a turbine or a source", added_by_admin)
+
     only_while_stopped = locks.all_changes(before.locks, ((turbine_id, _), _, now) => {
       now is none or turbines.get(turbine_id)?.status == some(:stopped)
     })
@@ -227,6 +246,15 @@ pub State is saved_state.Stored {
     )
     proved require kept_own_approval
 
+    by_supervisor = locks.all_changes(before.locks, (_, was, now) => match (was, now) {
+      (some(old_lock), some(lock)) =>
+        lock.approval == old_lock.approval or before.role_of(tx.user_id) == some(:supervisor)
+      else => true
+    })
+
+    kept_by_supervisor = tx.keeps_rule("only a supervisor calls off an override", by_supervisor)
+    proved require kept_by_supervisor
+
     rightly_released = locks.all_changes(before.locks, (key, was, now) => match (was, now) {
       (some(lock), none) => released.get(key) is some(record)
         and record.lock == lock
@@ -247,6 +275,21 @@ pub State is saved_state.Stored {
     kept_only_added = tx.keeps_rule("the record only gains locks as they come off", only_added)
     proved require kept_only_added
 
+    // An approval names its lock by this key, so one that's sent late mustn't find a later lock.
+    has_new_key =
+      locks.all_changes(before.locks, (key, _, now) => now is none or not released.has(key))
+    tx.guard_rule("a lock never has the id of one that came off", has_new_key)
+
+    rightly_dated = locks.all_changes(before.locks, (key, was, now) => match (was, now) {
+      (none, some(lock)) => lock.hung_at == tx.now
+      (some(_), none) => released.get(key) is some(record) and record.at == tx.now
+      else => true
+    })
+
+    kept_rightly_dated =
+      tx.keeps_rule("a lock is dated as it's hung and as it comes off", rightly_dated)
+    proved require kept_rightly_dated
+
     // The first of these proves what `only_unlocked` and `only_while_stopped` guard. Only tests
     // skip the proofs.
     if not tx.skips_proof {
@@ -254,6 +297,11 @@ pub State is saved_state.Stored {
       proved require if before.has_no_stray_lock() { after.has_no_stray_lock() }
     }
   }
+}
+
+fn is_status_kept_or_signed(before: State, tx: Tx, was: Turbine, now: Turbine) -> Bool {
+  if now.status == was.status { return now.set_by == was.set_by and now.since == was.since }
+  now.set_by == some(tx.user_id) and now.since == tx.now and before.role_of(tx.user_id) is not none
 }
 
 // Whether this is an approval that the change's own author gives now, as a supervisor.

@@ -125,7 +125,9 @@ test "a lock stays as it was hung" {
   }
 }
 
-fn set_running(edit state: State) { state.turbines.put("t1", turbine(:running)) }
+fn set_running(edit state: State) {
+  state.turbines.put("t1", Turbine { ..turbine(:running), set_by: "olga" })
+}
 
 test "a turbine runs only with no lock on it" {
   expect broken_by("olga", stopped_board(), set_running) == ""
@@ -135,6 +137,46 @@ test "a turbine runs only with no lock on it" {
 test "only an operator restarts a turbine" {
   expect broken_by(each("ann", "sue", "admin", ""), stopped_board(), set_running)
     == "only an operator restarts a turbine"
+}
+
+const status_rule = "a turbine starts as running, and only the crew changes that, in their own name"
+
+// Returns the rule that `by` breaks by saving this as t1, which is running.
+fn broken_by_report(by: Str, reported: Turbine) -> Text {
+  var before = crew()
+  revoke(edit before, "bo")
+  before.turbines.insert("t1", turbine(:running))
+  broken_by(by, before, state => state.turbines.put("t1", reported))
+}
+
+fn stopped_by(person_id: Str) -> Turbine { Turbine { ..turbine(:stopped), set_by: person_id } }
+
+test "only the crew reports a stop, in their own name and at its own time" {
+  for by in ["ann", "sue", "olga"] { expect broken_by_report(by, stopped_by(by)) == "" }
+  for by in ["bo", "admin", ""] { expect broken_by_report(by, stopped_by(by)) == status_rule }
+
+  earlier = Moment.epoch() - 1h
+  for forged in [
+    stopped_by("sue"),
+    turbine(:stopped),
+    Turbine { ..stopped_by("ann"), since: earlier },
+    Turbine { ..turbine(:running), set_by: "ann" },
+    Turbine { ..turbine(:running), since: earlier },
+  ] {
+    expect broken_by_report("ann", forged) == status_rule
+  }
+}
+
+test "only the administrator adds a turbine or a source, and a new turbine is running" {
+  expect broken_by("admin", crew(), state => state.turbines.insert("t1", turbine(:running))) == ""
+  for new in [turbine(:stopped), Turbine { ..turbine(:running), set_by: "olga" }] {
+    expect broken_by("admin", crew(), state => state.turbines.insert("t1", new)) == status_rule
+  }
+
+  rule = "only the administrator adds a turbine or a source"
+  expect broken_by("olga", crew(), state => state.turbines.insert("t1", turbine(:running))) == rule
+  more: Sources = ["electrical", "hydraulic", "yaw"]
+  expect broken_by("ann", stopped_board(), state => set_sources(edit state, more)) == rule
 }
 
 fn removed(owner: Str) -> Released {
@@ -170,6 +212,23 @@ test "the record only gains locks as they come off" {
   expect broken_by("ann", before, state => state.released.put(anns_key, removed("bo"))) == rule
 }
 
+test "a lock never has the id of one that came off" {
+  var before = locked_board()
+  take_off(edit before, removed("ann"))
+  expect broken_by("ann", before, state => state.locks.insert(anns_key, lock_of("ann")))
+    == "a lock never has the id of one that came off"
+}
+
+test "a lock is dated as it's hung and as it comes off" {
+  rule = "a lock is dated as it's hung and as it comes off"
+  wrong = Moment.epoch() + each(-1ms, 1ms)
+  lock = Lock { ..lock_of("ann"), hung_at: wrong }
+  expect broken_by("ann", stopped_board(), state => state.locks.insert(anns_key, lock)) == rule
+
+  record = Released { ..removed("ann"), at: wrong }
+  expect broken_by("ann", locked_board(), state => take_off(edit state, record)) == rule
+}
+
 fn approval(supervisor: Str, age: Duration = 0s) -> Approval {
   Approval { supervisor, reason: "gone home", at: Moment.epoch() - age }
 }
@@ -195,6 +254,16 @@ test "a supervisor approves for themselves, and only a lock that's already hung"
   carried_over = approved(approval("sue"))
   expect broken_by("ann", stopped_board(), state => state.locks.insert(anns_key, carried_over))
     == rule
+}
+
+test "only a supervisor calls off an override" {
+  var before = stopped_board()
+  before.locks.insert(anns_key, approved(approval("sue")))
+  expect broken_by("sam", before, state => state.locks.put(anns_key, approved(none))) == ""
+  for by in ["ann", "olga", "admin", ""] {
+    expect broken_by(by, before, state => state.locks.put(anns_key, approved(none)))
+      == "only a supervisor calls off an override"
+  }
 }
 
 // Returns the rule that `by` breaks by overriding a lock that holds the approval `stored`.
