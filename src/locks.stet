@@ -4,7 +4,7 @@ import server/http { Request, Response, SignedIn }
 import server/verbs { Verbs }
 import ./board
 import ./paging { Page, Wanted }
-import ./state { database, never_replayed, Label }
+import ./state { database, write_board, Label }
 import ./views { LockView, ReleasedView }
 
 pub fn add_routes(edit router: http.Router<Text>) {
@@ -28,7 +28,7 @@ fn list(_: SignedIn<Text>, request: Request, turbine: Str) -> Locks {
 data NewLock is Json { source: Label }
 
 fn hang(caller: SignedIn<Text>, request: Request, turbine: Str, new: NewLock) -> Response {
-  database.write(request, never_replayed(caller), (state, tx) => {
+  write_board(request, caller, (state, tx) => {
     tx.allow_when_full()
     key = (Text(turbine), tx.new_id())
     lock = board.hang(edit state, tx.user_id, tx.now, key, new.source)
@@ -38,7 +38,7 @@ fn hang(caller: SignedIn<Text>, request: Request, turbine: Str, new: NewLock) ->
 
 fn remove(caller: SignedIn<Text>, request: Request, turbine: Str, id: Str) -> Response {
   key = (Text(turbine), Text(id))
-  database.write(request, never_replayed(caller), (state, tx) => {
+  write_board(request, caller, (state, tx) => {
     record = board.remove(edit state, tx.user_id, tx.now, key)
     http.json_of(200, views.released(state, key, record))
   })

@@ -96,3 +96,15 @@ test "a repeated removal doesn't take off a later lock, and each is kept on reco
     expect ann.get("/turbines/t2/history").int_at("items.size") == 0
   })
 }
+
+test "a removal that's retried under its idempotency key is answered from the board as it is now" {
+  with_server(() => {
+    ann = enrolled("Ann", "technician")
+    add_stopped_turbine("t1", ann)
+    (first, second) = (hung(ann, "t1", "electrical"), hung(ann, "t1", "hydraulic"))
+    retrying = ann.with_header("idempotency-key", "the-same-key")
+    expect retrying.delete(first).status() == 200
+    expect is_refusal(retrying.delete(first), 409, "lock_removed")
+    expect retrying.delete(second).status() == 200
+  })
+}

@@ -3,7 +3,7 @@ import json { Json }
 import server/http { Request, Response, SignedIn }
 import server/verbs { Verbs }
 import ./board
-import ./state { database, never_replayed, Reason }
+import ./state { write_board, Reason }
 import ./views
 
 pub fn add_routes(edit router: http.Router<Text>) {
@@ -21,7 +21,7 @@ fn approve(
   new: NewApproval,
 ) -> Response {
   key = (Text(turbine), Text(id))
-  database.write(request, never_replayed(caller), (state, tx) => {
+  write_board(request, caller, (state, tx) => {
     match board.approve(edit state, tx.user_id, tx.now, key, new.reason) {
       :half_approved(lock) => http.json_of(202, views.hanging_lock(state, key, lock, tx.now))
       :overridden(record) => http.json_of(200, views.released(state, key, record))
@@ -30,7 +30,7 @@ fn approve(
 }
 
 fn call_off(caller: SignedIn<Text>, request: Request, turbine: Str, id: Str) -> Response {
-  database.write(request, never_replayed(caller), (state, tx) => {
+  write_board(request, caller, (state, tx) => {
     tx.allow_when_full()
     board.call_off(edit state, tx.user_id, (turbine, id))
     http.empty(204)

@@ -138,3 +138,31 @@ test "any supervisor calls off a half-approved override, until it's complete" {
     expect is_refusal(site.sam.delete(path), 409, "lock_overridden")
   })
 }
+
+test "a supervisor who retries an approval is told how the override stands now" {
+  with_anns_lock(site => {
+    sue = site.sue.with_header("idempotency-key", "sues-key")
+    sam = site.sam.with_header("idempotency-key", "sams-key")
+    expect try_approve(sue, site.lock).status() == 202
+    expect is_refusal(try_approve(sue, site.lock), 409, "already_approved")
+
+    expect try_approve(sam, site.lock).status() == 200
+    for retrying in [sue, sam] {
+      expect is_refusal(try_approve(retrying, site.lock), 409, "lock_overridden")
+    }
+  })
+}
+
+test "a supervisor who retries a call-off isn't told that it's off while it goes ahead" {
+  with_anns_lock(site => {
+    (sam, path) = (site.sam.with_header("idempotency-key", "the-same-key"), "{site.lock}/override")
+    for _ in 0..2 {
+      expect try_approve(site.sue, site.lock).status() == 202
+      expect sam.delete(path).status() == 204
+      expect not site.ann.get("/turbines/t1/locks").contains("pending_override")
+    }
+
+    for supervisor in [site.sue, site.sam] { _ = try_approve(supervisor, site.lock) }
+    expect is_refusal(sam.delete(path), 409, "lock_overridden")
+  })
+}

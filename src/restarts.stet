@@ -3,7 +3,7 @@ import json { Json }
 import server/http { Request, Response, SignedIn }
 import server/verbs { Verbs }
 import ./board
-import ./state { database, never_replayed }
+import ./state { write_board }
 import ./views { LockView }
 
 pub fn add_routes(edit router: http.Router<Text>) {
@@ -23,7 +23,7 @@ fn refusal(take locks: List<LockView>) -> Refusal {
 }
 
 fn restart(caller: SignedIn<Text>, request: Request, turbine: Str) -> Response {
-  database.write(request, never_replayed(caller), (state, tx) => {
+  write_board(request, caller, (state, tx) => {
     match board.restart(edit state, tx.user_id, tx.now, turbine) {
       :granted =>
         http.json_of(200, views.turbine(state, turbine, board.find_turbine(state, turbine)))

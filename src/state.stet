@@ -3,7 +3,7 @@
 import error
 import json { Json }
 import unicode
-import server/http
+import server/http { Request, Response }
 import server/rules
 import server/saved_state { Tx }
 import server/store
@@ -124,10 +124,26 @@ pub proof fn new_board_is_safe() {
 
 pub const database = saved_state.Database<State>.new()
 
-// The author of a write to the board. The store would otherwise answer a repeated idempotency key
-// with its first response, and an old "restart granted" or "lock hung" may no longer be true.
-pub fn never_replayed(caller: http.SignedIn<Text>) -> rules.Actor<Text> {
-  rules.caller(caller).ignore_idempotency_key()
+// Saves what someone does on the board. The store would answer a repeated idempotency key with its
+// first response, but an old "restart granted" or "lock hung" may no longer be true, so this
+// ignores the key. package.stet lets no other module call `database.write`, so a route can't forget
+// to.
+pub fn write_board(
+  request: Request,
+  caller: http.SignedIn<Text>,
+  change: saved_state.Edit<State, Response>,
+) -> Response {
+  database.write(request, rules.caller(caller).ignore_idempotency_key(), change)
+}
+
+// A repeat of one of these does get the first response. The rules keep the administrator from
+// touching a lock, an approval or a turbine's status.
+pub fn write_as_admin(
+  request: Request,
+  admin: http.Staff<Text>,
+  change: saved_state.Edit<State, Response>,
+) -> Response {
+  database.write(request, admin, change)
 }
 
 pub State is saved_state.Stored {

@@ -58,3 +58,13 @@ test "anyone on the crew reports a stop, and a second report changes nothing" {
     expect enrolled("Bo", "technician").post("/turbines/t1/stop", "").body == first.body
   })
 }
+
+test "the administrator's retry under an idempotency key gets the first response" {
+  with_server(() => {
+    retrying = admin().with_header("idempotency-key", "the-same-key")
+    body = `{"id":"t1","sources":["electrical"]}`
+    first = retrying.post("/turbines", body)
+    again = retrying.post("/turbines", body)
+    expect again.status() == 201 and again.body == first.body
+  })
+}
