@@ -8,11 +8,11 @@ import ./state { Approval, Label, Lock, LockKey, Reason, Released, Role, State, 
 const max_locks_per_turbine = 1_000
 
 // The claims use these spec functions, and not the functions that the code decides by.
-spec fn is_a(state: State, person_id: Str, role: Role) -> Bool {
+pub spec fn is_a(state: State, person_id: Str, role: Role) -> Bool {
   state.people.row(person_id) is some(person) and person.role == role and not person.is_revoked
 }
 
-spec fn is_stopped(state: State, turbine_id: Str) -> Bool {
+pub spec fn is_stopped(state: State, turbine_id: Str) -> Bool {
   state.turbines.row(turbine_id)?.status == some(:stopped)
 }
 

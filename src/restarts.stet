@@ -3,7 +3,7 @@ import json { Json }
 import server/http { Request, Response, SignedIn }
 import server/verbs { Verbs }
 import ./board
-import ./state { write_board }
+import ./state { write_board, Lock, LockKey, State }
 import ./views { LockView }
 
 pub fn add_routes(edit router: http.Router<Text>) {
@@ -13,22 +13,107 @@ pub fn add_routes(edit router: http.Router<Text>) {
 // This is the server's usual error, with the locks added.
 data Refusal is Json { error: Text, message: Text, locks: List<LockView> }
 
-fn refusal(take locks: List<LockView>) -> Refusal {
+// Each owner's name, once. Two owners may share a name, if one of them has been revoked.
+fn owner_names(locks: [LockView]) -> List<Text> {
+  claim every name in result {
+    any lock in locks { lock.owner.name == name }
+  }
+
+  claim every lock in locks {
+    any first in locks {
+      first.owner.id == lock.owner.id and result.has(first.owner.name)
+    }
+  }
+
   var named = Set<Text>(), names = List<Text>()
   for lock in locks {
     if named.add(lock.owner.id) { names.push(lock.owner.name) }
   }
 
-  Refusal { error: "locks_remain", message: "Still locked out by {names.join(", ")}.", locks }
+  names
+}
+
+proof fn joined_has_each(names: [[u8]], separator: [u8], at: Int) {
+  require 0 <= at < names.size
+  claim names.join(separator).contains(names[at])
+}
+
+proof fn still_contains(start: [u8], middle: [u8], end: [u8], part: [u8]) {
+  require middle.contains(part)
+  claim (start + middle + end).contains(part)
+}
+
+fn sentence(names: [Text]) -> Text {
+  claim every name in names { result.contains(name) }
+
+  prove every at in 0..names.size { names.join(", ").contains(names[at]) } by {
+    joined_has_each(names, ", ", at)
+  }
+
+  prove every name in names {
+    ("Still locked out by " + names.join(", ") + ".").contains(name)
+  } by {
+    still_contains("Still locked out by ", names.join(", "), ".", name)
+  }
+
+  "Still locked out by {names.join(", ")}."
+}
+
+// The refusal shows each lock on the turbine under its owner's name, and its message has that name.
+spec fn names_every_lock(sent: Refusal, state: State, turbine: Str) -> Bool {
+  every key: LockKey {
+    if key.0 == turbine and state.locks.row(key) is some(lock) {
+      any view in sent.locks {
+        views.shows(state, view, key, lock) and sent.message.contains(view.owner.name)
+      }
+    }
+  }
+}
+
+spec fn shows_no_other_lock(sent: Refusal, state: State, turbine: Str) -> Bool {
+  every view in sent.locks {
+    key = (view.turbine, view.id)
+    key.0 == turbine and state.locks.row(key) is some(lock) and views.shows(state, view, key, lock)
+  }
+}
+
+fn refusal(state: State, rows: [(LockKey, Lock)], now: Moment) -> Refusal {
+  claim result.error == "locks_remain"
+  claim result.locks.size == rows.size
+  claim every at, row in rows {
+    views.shows(state, result.locks[at], row.0, row.1)
+      and result.message.contains(result.locks[at].owner.name)
+  }
+
+  locks = views.hanging_locks(state, rows, now)
+  Refusal { error: "locks_remain", message: sentence(owner_names(locks)), locks }
+}
+
+fn answer(edit state: State, by: Str, now: Moment, turbine: Str) -> Response {
+  // An operator who asks to restart a stopped turbine gets 200 if no lock is on it, and otherwise
+  // 409. Nobody else gets 200.
+  spec may_ask = board.is_a(old state, by, :operator) and board.is_stopped(old state, turbine)
+  spec is_clear = (old state).locks.count_under(turbine) == 0
+  claim (succeeds and result.status == 200) == (may_ask and is_clear)
+  claim if may_ask and not is_clear { succeeds and result.status == 409 }
+
+  // The bytes of that 409 name whose locks remain.
+  claim if succeeds and result.status != 200 {
+    any sent: Refusal {
+      result.bytes() is some(body)
+        and json.spells(body, sent)
+        and sent.error == "locks_remain"
+        and names_every_lock(sent, state, turbine)
+        and shows_no_other_lock(sent, state, turbine)
+    }
+  }
+
+  match board.restart(edit state, by, now, turbine) {
+    :granted => http.json_of(200, views.turbine(state, turbine, board.find_turbine(state, turbine)))
+    :locks_remain(rows) => http.json(409, json.encode(refusal(state, rows, now)))
+  }
 }
 
 fn restart(caller: SignedIn<Text>, request: Request, turbine: Str) -> Response {
-  write_board(request, caller, (state, tx) => {
-    match board.restart(edit state, tx.user_id, tx.now, turbine) {
-      :granted =>
-        http.json_of(200, views.turbine(state, turbine, board.find_turbine(state, turbine)))
-      :locks_remain(rows) =>
-        http.json(409, json.encode(refusal(views.hanging_locks(state, rows, tx.now))))
-    }
-  })
+  write_board(request, caller, (state, tx) => answer(edit state, tx.user_id, tx.now, turbine))
 }

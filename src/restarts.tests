@@ -1,7 +1,8 @@
 import tasks
 import server/scenarios
 import ./scenes {
-  add_stopped_turbine, admin, enrolled, is_refusal, owners, try_hang, try_restart, with_server,
+  add_stopped_turbine, admin, enrolled, is_refusal, owners, revoke_token, try_hang, try_restart,
+  with_server,
 }
 
 with scenarios
@@ -80,5 +81,19 @@ test "a technician who retries a stop is told how the turbine is now" {
     add_stopped_turbine("t1", ann)
     expect try_restart(enrolled("Olga", "operator"), "t1").status() == 200
     expect ann.post("/turbines/t1/stop", "").body == ann.get("/turbines/t1").body
+  })
+}
+
+test "a refusal names an owner who was revoked, beside someone new with the same name" {
+  with_server(() => {
+    (first, olga) = (enrolled("Ann", "technician"), enrolled("Olga", "operator"))
+    add_stopped_turbine("t1", olga)
+    _ = try_hang(first, "t1", "electrical")
+    revoke_token(first)
+    _ = try_hang(enrolled("Ann", "technician"), "t1", "electrical")
+
+    refused = try_restart(olga, "t1")
+    expect refused.text_at("message") == "Still locked out by Ann, Ann."
+    expect refused.text_at("locks.0.owner.id") != refused.text_at("locks.1.owner.id")
   })
 }

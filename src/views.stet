@@ -5,7 +5,16 @@ import ./state { approval_window, Approval, Lock, LockKey, Released, State, Stat
 
 pub data Who is Json { id: Text, name: Text }
 
+// The claims use this, and not `who`.
+pub spec fn is_named(state: State, person_id: Str, shown: Who) -> Bool {
+  shown.id == person_id
+    and state.people.row(person_id) is some(person)
+    and shown.name == person.name
+}
+
 fn who(state: State, id: Str) -> Who {
+  claim is_named(state, id, result)
+
   person = state.people.get(id) else panic("people are never removed")
   Who { id, name: person.name }
 }
@@ -40,6 +49,13 @@ pub data LockView is Json {
   pending_override: PendingOverride? = none,
 }
 
+// Whether `view` shows this lock: which it is, where it hangs and whose it is.
+pub spec fn shows(state: State, view: LockView, key: LockKey, stored: Lock) -> Bool {
+  (view.turbine, view.id) == key
+    and view.source == stored.source
+    and is_named(state, stored.owner, view.owner)
+}
+
 fn lock(state: State, key: LockKey, stored: Lock) -> LockView {
   LockView {
     id: key.1,
@@ -51,6 +67,8 @@ fn lock(state: State, key: LockKey, stored: Lock) -> LockView {
 }
 
 pub fn hanging_lock(state: State, key: LockKey, stored: Lock, now: Moment) -> LockView {
+  claim shows(state, result, key, stored)
+
   pending_override = state.open_approval(stored, now).map(first => {
     PendingOverride { approval: approval(state, first), expires_at: first.at + approval_window }
   })
@@ -59,6 +77,9 @@ pub fn hanging_lock(state: State, key: LockKey, stored: Lock, now: Moment) -> Lo
 }
 
 pub fn hanging_locks(state: State, rows: [(LockKey, Lock)], now: Moment) -> List<LockView> {
+  claim result.size == rows.size
+  claim every at, row in rows { shows(state, result[at], row.0, row.1) }
+
   rows.map(((key, stored)) => hanging_lock(state, key, stored, now))
 }
 
