@@ -1,8 +1,10 @@
 // Compares the server with a plain model, which is written from SPEC.md and NOTES.md and calls none
-// of the server's code. It keeps every lock ever hung, and a list of the approvals of each.
-import server/scenarios { Reply, TestClient, kill, move_clock, start }
+// of the server's code. It keeps everyone ever enrolled, every lock ever hung, and a list of the
+// approvals of each.
+import server/scenarios { Reply, TestClient, kill, move_clock, power_loss, start }
 import ./scenes {
-  add_stopped_turbine, enrolled, owners, try_approve, try_hang, try_restart, with_server,
+  add_stopped_turbine, enrolled, is_refusal, revoke_token, try_approve, try_hang, try_restart,
+  with_server,
 }
 
 with scenarios
@@ -15,6 +17,8 @@ type Source = electrical | hydraulic
 // Counts back from the latest lock, whether or not it's still hanging.
 type Recent = Int where 0 <= it <= 2
 
+// Whoever is revoked is then enrolled again, as someone new, who takes the later steps in that
+// name.
 type Step =
   | hang(Technician, Place, Source)
   | remove(Technician, Recent)
@@ -22,35 +26,128 @@ type Step =
   | call_off(Supervisor, Recent)
   | stop(Place)
   | restart(Place)
+  | revoke_technician(Technician)
+  | revoke_supervisor(Supervisor)
   | wait_20_minutes
   | crash
+  | power_failure
+
+data Who { id: Text, name: Text }
+data Member { who: Who, client: TestClient }
+data Approval { supervisor: Who, reason: Text }
+
+// What a reply says of a lock. It has the open approval while it hangs, and in the history the two
+// that took it off, if any did.
+data Listed { id: Text, owner: Who, source: Text, approvals: List<Approval> }
+
+fn who_at(reply: Reply, path: Str) -> Who {
+  Who { id: reply.text_at("{path}.id"), name: reply.text_at("{path}.name") }
+}
+
+fn approval_at(reply: Reply, path: Str) -> Approval {
+  Approval {
+    supervisor: who_at(reply, "{path}.supervisor"),
+    reason: reply.text_at("{path}.reason"),
+  }
+}
+
+fn lock_at(reply: Reply, path: Str, approvals: [Approval]) -> Listed {
+  Listed {
+    id: reply.text_at("{path}.id"),
+    owner: who_at(reply, "{path}.owner"),
+    source: reply.text_at("{path}.source"),
+    approvals,
+  }
+}
+
+fn locks_in(reply: Reply) -> List<Listed> {
+  List.filled_by(reply.int_at("locks.size"), at => {
+    path = "locks.{at}"
+    if not reply.json_at(path).contains("pending_override") { return lock_at(reply, path, []) }
+    lock_at(reply, path, [approval_at(reply, "{path}.pending_override.approval")])
+  })
+}
+
+fn history_in(reply: Reply) -> List<Listed> {
+  List.filled_by(reply.int_at("items.size"), at => {
+    path = "items.{at}"
+    count = reply.int_at("{path}.approvals.size")
+    expect reply.text_at("{path}.how") == if count == 0 { "removed" } else { "overridden" }
+    approvals = List.filled_by(count, n => approval_at(reply, "{path}.approvals.{n}"))
+    lock_at(reply, "{path}.lock", approvals)
+  })
+}
 
 data ModelLock {
-  path: Text,
-  owner: Technician,
+  id: Text,
+  owner: Who,
   place: Place,
   source: Source,
   is_on: Bool = true,
-  approvals: List<(Supervisor, Int)> = [],  // each with the minute that it was given
+  approvals: List<(Approval, Int)> = [],  // each with the minute that it was given
+  overridden_by: List<Approval> = [],
+}
+
+fn ModelLock.path(self) -> Text { "/turbines/{@place.name}/locks/{@id}" }
+
+fn ModelLock.listed(self, approvals: [Approval]) -> Listed {
+  Listed { id: @id, owner: @owner, source: @source.name, approvals }
 }
 
 type Model {
-  clients: Map<Text, TestClient>,
+  reuses_key: Bool,  // whether everyone sends the same idempotency key with every request
+  crew: Map<Text, Member> = Map(),
+  revoked: List<Member> = [],
   locks: List<ModelLock> = [],
   running: List<Place> = [],
   minute: Int = 0,
+  reasons_given: Int = 0,
 }
 
-fn Model.client(self, name: Str) -> TestClient { @clients.get(name) else panic("not enrolled") }
+fn Model.member(self, name: Str) -> Member { @crew.get(name) else panic("not enrolled") }
 
-fn Model.names_on(self, place: Place) -> List<Text> {
-  @locks.filter(lock => lock.is_on and lock.place == place).map(lock => Text(lock.owner.name))
+fn Model.client(self, name: Str) -> TestClient { @member(name).client }
+
+fn Model.enroll(edit self, name: Str, role: Str) {
+  var client = enrolled(name, role)
+  if @reuses_key {
+    client = client.with_header("idempotency-key", "the-same-key")
+  }
+
+  @crew[name] = Member { who: Who { id: client.get("/me").text_at("id"), name }, client }
+}
+
+fn Model.revoke(edit self, name: Str, role: Str) {
+  revoke_token(@client(name))
+  @revoked.push(@member(name))
+  @enroll(name, role)
+}
+
+fn Model.open_approvals(self, lock: ModelLock) -> List<Approval> {
+  lock.approvals
+    .filter(((_, given)) => @minute - given < 30)
+    .map(((approval, _)) => approval)
+    .filter(approval => not @revoked.any(member => member.who == approval.supervisor))
+}
+
+fn Model.locks_on(self, place: Place) -> List<Listed> {
+  @locks
+    .filter(lock => lock.is_on and lock.place == place)
+    .map(lock => lock.listed(@open_approvals(lock)))
+}
+
+fn Model.history_of(self, place: Place) -> List<Listed> {
+  @locks
+    .filter(lock => not lock.is_on and lock.place == place)
+    .reversed()
+    .map(lock => lock.listed(lock.overridden_by))
 }
 
 fn Model.position(self, back: Recent) -> Int { max(@locks.size - 1 - back, 0) }
 
-fn Model.hang(edit self, owner: Technician, place: Place, source: Source) {
-  reply = try_hang(@client(owner.name), place.name, source.name)
+fn Model.hang(edit self, by: Technician, place: Place, source: Source) {
+  reply = try_hang(@client(by.name), place.name, source.name)
+  owner = @member(by.name).who
   is_repeat = @locks.any(
     lock => lock.is_on and (lock.owner, lock.place, lock.source) == (owner, place, source)
   )
@@ -60,40 +157,45 @@ fn Model.hang(edit self, owner: Technician, place: Place, source: Source) {
   }
 
   expect reply.status() == 201
-  path = "/turbines/{place.name}/locks/{reply.text_at("id")}"
-  @locks.push(ModelLock { path, owner, place, source })
+  @locks.push(ModelLock { id: reply.text_at("id"), owner, place, source })
 }
 
 fn Model.remove(edit self, by: Technician, at: Int) {
-  status = @client(by.name).delete(@locks[at].path).status()
-  edit lock = @locks[at]
-  expect status == if not lock.is_on { 409 } else if lock.owner != by { 403 } else { 200 }
-  if lock.owner == by { lock.is_on = false }
+  status = @client(by.name).delete(@locks[at].path()).status()
+  is_owner = @locks[at].owner == @member(by.name).who
+  expect status == if not @locks[at].is_on { 409 } else if not is_owner { 403 } else { 200 }
+  if is_owner { @locks[at].is_on = false }
 }
 
 fn Model.approve(edit self, by: Supervisor, at: Int) {
-  status = try_approve(@client(by.name), @locks[at].path).status()
-  agreed = @locks[at].approvals.filter(((_, given)) => @minute - given < 30).map(((who, _)) => who)
-  if not @locks[at].is_on or agreed.has(by) {
+  @reasons_given += 1
+  approval = Approval { supervisor: @member(by.name).who, reason: "Reason {@reasons_given}" }
+  status = try_approve(@client(by.name), @locks[at].path(), approval.reason).status()
+  agreed = @open_approvals(@locks[at])
+  if not @locks[at].is_on or agreed.any(earlier => earlier.supervisor == approval.supervisor) {
     expect status == 409
     return
   }
 
-  @locks[at].approvals.push((by, @minute))
-  @locks[at].is_on = agreed.is_empty()
+  @locks[at].approvals.push((approval, @minute))
+  if not agreed.is_empty() {
+    @locks[at].is_on = false
+    @locks[at].overridden_by = agreed + [approval]
+  }
+
   expect status == if @locks[at].is_on { 202 } else { 200 }
 }
 
 fn Model.call_off(edit self, by: Supervisor, at: Int) {
-  status = @client(by.name).delete("{@locks[at].path}/override").status()
+  status = @client(by.name).delete("{@locks[at].path()}/override").status()
   expect status == if @locks[at].is_on { 204 } else { 409 }
   @locks[at].approvals.clear()
 }
 
 fn Model.restart(edit self, place: Place) {
   reply = try_restart(@client("olga"), place.name)
-  if not @names_on(place).is_empty() {
-    expect reply.status() == 409 and owners(reply) == @names_on(place)
+  if not @locks_on(place).is_empty() {
+    expect is_refusal(reply, 409, "locks_remain") and locks_in(reply) == @locks_on(place)
   } else {
     expect reply.status() == if @running.has(place) { 409 } else { 200 }
     @running.push(place)
@@ -111,6 +213,8 @@ fn Model.play(edit self, step: Step) {
       expect @client("ann").post("/turbines/{place.name}/stop", "").status() == 200
       @running.retain(other => other != place)
     }
+    :revoke_technician(technician) => @revoke(technician.name, "technician")
+    :revoke_supervisor(supervisor) => @revoke(supervisor.name, "supervisor")
     :wait_20_minutes => {
       move_clock(20m)
       @minute += 20
@@ -119,34 +223,66 @@ fn Model.play(edit self, step: Step) {
       kill()
       start([])
     }
+    :power_failure => {
+      power_loss()
+      start([])
+    }
   }
 }
 
-test "the server answers as the model does" (steps: List<Step>) {
-  set_time_limit(5m)
-  with_server(() => {
-    crew = [
-      ("ann", "technician"),
-      ("bo", "technician"),
-      ("sue", "supervisor"),
-      ("sam", "supervisor"),
-      ("olga", "operator"),
-    ]
-    var model = Model {
-      clients: Map.of(crew, ((name, role)) => (Text(name), enrolled(name, role))),
-    }
+fn Model.compare_board(self, place: Place) {
+  (olga, path) = (@client("olga"), "/turbines/{place.name}")
+  expect olga.get(path).text_at("status") == if @running.has(place) { "running" } else { "stopped" }
+  expect locks_in(olga.get("{path}/locks")) == @locks_on(place)
+  expect history_in(olga.get("{path}/history?limit=200")) == @history_of(place)
+}
 
-    olga = model.client("olga")
-    for place in Place.all { add_stopped_turbine(place.name, olga) }
+fn compare(steps: [Step], reuses_key: Bool) {
+  with_server(() => {
+    var model = Model { reuses_key }
+    for technician in Technician.all { model.enroll(technician.name, "technician") }
+    for supervisor in Supervisor.all { model.enroll(supervisor.name, "supervisor") }
+    model.enroll("olga", "operator")
+    for place in Place.all { add_stopped_turbine(place.name, model.client("olga")) }
 
     model.hang(:ann, :north, :electrical)  // so that every step has a lock to name
     for step in steps { model.play(step) }
 
+    for member in model.revoked {
+      expect member.client.delete(model.locks[0].path()).status() == 401
+      expect try_approve(member.client, model.locks[0].path()).status() == 401
+    }
+
     for place in Place.all {
-      expect owners(olga.get("/turbines/{place.name}/locks")) == model.names_on(place)
-      expect olga.get("/turbines/{place.name}/history?limit=200").int_at("items.size")
-        == model.locks.count(lock => lock.place == place and not lock.is_on)
+      model.compare_board(place)
       model.restart(place)
     }
   })
+}
+
+test "the server answers as the model does" (steps: List<Step>, reuses_key: Bool) {
+  set_time_limit(5m)
+  compare(steps, reuses_key)
+}
+
+// Generated steps seldom fall between the two approvals of one lock, so this puts each kind there.
+test "the server answers as the model does, whatever comes between two approvals" {
+  set_time_limit(5m)
+  between: List<List<Step>> = [
+    [],
+    [:hang(:bo, :north, :electrical), :approve(:sam, 0), :remove(:bo, 0), :approve(:sam, 1)],
+    [:remove(:ann, 0), :hang(:ann, :north, :electrical)],
+    [:call_off(:sam, 0)],
+    [:restart(:north), :stop(:north)],
+    [:revoke_technician(:ann), :remove(:ann, 0)],
+    [:revoke_supervisor(:sue), :approve(:sue, 0)],
+    [:revoke_supervisor(:sue), :power_failure],
+    [:revoke_supervisor(:sam)],
+    [:wait_20_minutes, :approve(:sue, 0), :wait_20_minutes],
+    [:crash],
+  ]
+
+  middle = between[each(0..between.size)]
+  first: List<Step> = [:approve(:sue, 0)]
+  compare(first + middle + [:approve(:sam, 0), :approve(:sue, 0), :power_failure], reuses_key: true)
 }
