@@ -6,7 +6,7 @@ import ./state { approval_window, Approval, Lock, LockKey, Released, State, Stat
 pub data Who is Json { id: Text, name: Text }
 
 // The claims use this, and not `who`.
-pub spec fn is_named(state: State, person_id: Str, shown: Who) -> Bool {
+spec fn is_named(state: State, person_id: Str, shown: Who) -> Bool {
   shown.id == person_id
     and state.people.row(person_id) is some(person)
     and shown.name == person.name
@@ -33,6 +33,12 @@ pub fn turbine(state: State, id: Str, stored: Turbine) -> TurbineView {
 }
 
 pub data ApprovalView is Json { supervisor: Who, reason: Text, at: Moment }
+
+spec fn shows_approval(state: State, view: ApprovalView, stored: Approval) -> Bool {
+  is_named(state, stored.supervisor, view.supervisor)
+    and view.reason == stored.reason
+    and view.at == stored.at
+}
 
 fn approval(state: State, stored: Approval) -> ApprovalView {
   ApprovalView { supervisor: who(state, stored.supervisor), reason: stored.reason, at: stored.at }
@@ -93,6 +99,16 @@ pub data ReleasedView is Json {
 }
 
 pub fn released(state: State, key: LockKey, record: Released) -> ReleasedView {
+  // An override is shown with both supervisors and their reasons, and never as a removal.
+  claim shows(state, result.lock, key, record.lock) and result.released_at == record.at
+  claim match record.how {
+    :removed => result.how is :removed and result.approvals.is_empty()
+    :overridden(first, second) => result.how is :overridden
+      and result.approvals.size == 2
+      and shows_approval(state, result.approvals[0], first)
+      and shows_approval(state, result.approvals[1], second)
+  }
+
   view = ReleasedView {
     lock: lock(state, key, record.lock),
     how: :removed,
