@@ -64,6 +64,39 @@ test "whatever fails, a lock that two supervisors and its owner go for comes off
   })
 }
 
+test "whatever fails, an acknowledged call-off or revocation leaves no approval to complete" {
+  with_server(() => {
+    ann = enrolled("Ann", "technician")
+    (sue, sam) = (enrolled("Sue", "supervisor"), enrolled("Sam", "supervisor"))
+    add_stopped_turbine("t1", ann)
+    lock = hung(ann, "t1", "electrical")
+    expect try_approve(sue, lock).status() == 202
+    (by, path) = each((sam, "{lock}/override"), (admin(), "/people/{sue.get("/me").text_at("id")}"))
+    withdrawn = simulate(() => by.delete(path))
+
+    power_loss()
+    start([])
+    status = try_approve(sam, lock).status()
+    expect status == 202 or (status == 200 and not has_status(withdrawn, 204))
+  })
+}
+
+test "when a call-off and a second approval arrive together, the replies agree with the board" {
+  with_server(() => {
+    ann = enrolled("Ann", "technician")
+    (sue, sam) = (enrolled("Sue", "supervisor"), enrolled("Sam", "supervisor"))
+    add_stopped_turbine("t1", ann)
+    lock = hung(ann, "t1", "electrical")
+    expect try_approve(sue, lock).status() == 202
+    (called_off, approved) = simulate(only: [], () => {
+      tasks.all(() => sue.delete("{lock}/override"), () => try_approve(sam, lock))
+    })
+
+    ending = (called_off.status(), approved.status(), owners(ann.get("/turbines/t1/locks")).size)
+    expect ending is (204, 202, 1) | (409, 200, 0)
+  })
+}
+
 // Takes a turbine through every state, so that the generated requests can reach each of them.
 fn set_up_crew(name: Str) -> Customer {
   (technician, operator) =

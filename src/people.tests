@@ -1,5 +1,12 @@
-import server/scenarios { anonymous, count_writes_containing, kill, start }
-import ./scenes { admin, enrolled, is_refusal, revoke_token, try_enroll, with_server }
+import tasks
+import server/scenarios {
+  anonymous, count_writes_containing, kill, run_command, set_disk_fault, start, wait,
+}
+import ./main
+import ./scenes {
+  add_stopped_turbine, admin, enrolled, hung, is_refusal, owners, revoke_token, try_enroll,
+  with_server,
+}
 
 with scenarios
 
@@ -63,5 +70,33 @@ test "the administrator lists people a page at a time" {
     expect first.text_at("items.0.name") == "Ann" and first.json_at("items.0.revoked") == "true"
     second = admin().get("/people?limit=1&from={first.text_at("next")}")
     expect second.text_at("items.0.name") == "Sue" and second.json_at("next") == "null"
+  })
+}
+
+// Ann signs in before her revocation is on disk, so only the check inside the change can stop her.
+test "a removal that waits behind its owner's revocation leaves the lock on" {
+  with_server(() => {
+    ann = enrolled("Ann", "technician")
+    add_stopped_turbine("t1", ann)
+    lock = hung(ann, "t1", "electrical")
+    set_disk_fault(:slow(2s))
+    (_, removal) = tasks.all(
+      () => revoke_token(ann),
+      () => {
+        wait(1s)
+        ann.delete(lock)
+      },
+    )
+
+    expect is_refusal(removal, 401, "revoked")
+    expect owners(admin().get("/turbines/t1/locks")) == ["Ann"]
+  })
+}
+
+test "the server doesn't start without an administrator's token of at least 16 bytes" {
+  settings: List<List<Str>> = [[], ["ADMIN_TOKEN="], ["ADMIN_TOKEN=just-15-letters"]]
+  scenarios.run(main.main, autostart: false, settings: settings[each(0..settings.size)], () => {
+    ended = run_command("")
+    expect ended.exit_code == 2 and ended.stderr.contains("ADMIN_TOKEN")
   })
 }
