@@ -11,6 +11,7 @@ import server/saved_state
 import ./locks
 import ./overrides
 import ./people
+import ./privacy
 import ./restarts
 import ./state { admin_level, database }
 import ./turbines

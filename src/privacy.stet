@@ -1,0 +1,66 @@
+// Proves that what the board shows or refuses says nothing about anyone's token, whose hash is
+// stored beside their name. Nothing calls this code.
+import error
+import ./board
+import ./state { Label, Lock, LockKey, Person, Reason, Released, State, Turbine }
+import ./views { LockView, ReleasedView, TurbineView }
+
+// The views in views.stet, and the decisions in board.stet. Add a case for each new one.
+pub type Ask =
+  | show_turbine(Text, Turbine)
+  | show_lock(LockKey, Lock)
+  | show_record(LockKey, Released)
+  | stop(Text)
+  | hang(LockKey, Label)
+  | remove(LockKey)
+  | approve(LockKey, Reason)
+  | call_off(LockKey)
+  | restart(Text)
+
+type Outcome =
+  | turbine(TurbineView)
+  | lock(LockView)
+  | record(ReleasedView)
+  | accepted
+  | refused(error.Error)
+
+fn answer(edit state: State, by: Str, now: Moment, ask: Ask) -> Outcome {
+  match ask {
+    :show_turbine(id, turbine) => return :turbine(views.turbine(state, id, turbine))
+    :show_lock(key, lock) => return :lock(views.hanging_lock(state, key, lock, now))
+    :show_record(key, record) => return :record(views.released(state, key, record))
+    :stop(id) => board.stop(edit state, by, now, id)
+    :hang(key, source) => _ = board.hang(edit state, by, now, key, source)
+    :remove(key) => _ = board.remove(edit state, by, now, key)
+    :approve(key, reason) => _ = board.approve(edit state, by, now, key, reason)
+    :call_off(key) => board.call_off(edit state, by, key)
+    :restart(id) => _ = board.restart(edit state, by, now, id)
+  }
+
+  :accepted
+}
+
+fn outcome_of(state: State, by: Str, now: Moment, ask: Ask) -> Outcome {
+  var scratch = copy state
+
+  // allow(lost-edit): both runs have to start from the same board
+  answer(edit scratch, by, now, ask) catch refusal { :refused(refusal) }
+}
+
+// `fails nothing` makes sure that refusals are caught and compared too.
+pub fn token_changes_no_answer(
+  edit state: State,
+  by: Str,
+  now: Moment,
+  ask: Ask,
+  person_id: Str,
+  other_hash: Text,
+) -> ProofOnly<Bool> fails nothing {
+  claim result
+
+  person = state.people.get(person_id) else return proof_only(true)
+  before = outcome_of(state, by, now, ask)
+  state.people.put(person_id, Person { ..person, token_hash: other_hash })
+  after = outcome_of(state, by, now, ask)
+  proof_only(identical(before, after))
+}

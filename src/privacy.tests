@@ -1,0 +1,53 @@
+// The proof doesn't cover the handlers or the log, so this looks for tokens in those.
+import server/rules
+import server/scenarios { anonymous, as_user, checkpoint, fill_in_path, served_routes }
+import ./scenes {
+  add_stopped_turbine, admin, admin_token, try_approve, try_enroll, try_hang, with_server,
+}
+
+with scenarios
+
+// There's one that fits each route that reads a body.
+const bodies: List<Text> = [
+  `{"name":"Ann","role":"technician"}`,
+  `{"id":"t1","sources":["electrical"]}`,
+  `{"source":"electrical"}`,
+  `{"reason":"Ann went home"}`,
+]
+
+test "no route shows or logs a token or its hash, after the reply that hands it out" {
+  with_server(() => {
+    since = checkpoint()
+    crew = [
+      ("Olga", "operator"),
+      ("Sue", "supervisor"),
+      ("Sam", "supervisor"),
+      ("Ann", "technician"),
+    ]
+    enrollments = crew.map(((name, role)) => try_enroll(name, role))
+    clients = enrollments.map(reply => as_user(reply.text_at("name")).with_login(reply))
+    tokens = enrollments.map(reply => reply.text_at("token")) + [Text(admin_token)]
+    secrets = tokens + tokens.map(token => rules.hash_key(token))
+
+    [_, sue, _, ann] = clients else panic("four people are enrolled")
+    add_stopped_turbine("t1", ann)
+    lock_id = try_hang(ann, "t1", "electrical").text_at("id")
+    expect try_approve(sue, "/turbines/t1/locks/{lock_id}").status() == 202
+
+    // The administrator comes last, since one of their routes revokes Ann.
+    values: List<Text> = ["t1", lock_id, enrollments[3].text_at("id")]
+    for client in [anonymous()] + clients + [admin()] {
+      for (method, pattern) in served_routes() {
+        for path in fill_in_path(pattern, values) {
+          for body in if method == "POST" { bodies } else { [""] } {
+            reply = client.call(method, path, body)
+            expect not secrets.any(secret => reply.contains(secret))
+          }
+        }
+      }
+    }
+
+    expect ann.get("/me").status() == 401
+    expect secrets.all(secret => since.places_reached(secret).is_empty())
+  })
+}
