@@ -33,28 +33,8 @@ fn owner_names(locks: [LockView]) -> List<Text> {
   names
 }
 
-proof fn joined_has_each(names: [[u8]], separator: [u8], at: Int) {
-  require 0 <= at < names.size
-  claim names.join(separator).contains(names[at])
-}
-
-proof fn still_contains(start: [u8], middle: [u8], end: [u8], part: [u8]) {
-  require middle.contains(part)
-  claim (start + middle + end).contains(part)
-}
-
 fn sentence(names: [Text]) -> Text {
   claim every name in names { result.contains(name) }
-
-  prove every at in 0..names.size { names.join(", ").contains(names[at]) } by {
-    joined_has_each(names, ", ", at)
-  }
-
-  prove every name in names {
-    ("Still locked out by " + names.join(", ") + ".").contains(name)
-  } by {
-    still_contains("Still locked out by ", names.join(", "), ".", name)
-  }
 
   "Still locked out by {names.join(", ")}."
 }
