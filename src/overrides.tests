@@ -1,8 +1,8 @@
 import tasks
-import server/scenarios { TestClient, kill, move_clock, start }
+import server/scenarios { TestClient, kill, main_host, move_clock, start }
 import ./scenes {
-  add_stopped_turbine, admin, enrolled, hung, is_refusal, owners, revoke_token, try_approve,
-  try_hang, try_restart, with_server,
+  add_stopped_turbine, add_turbine, admin, enrolled, hung, is_refusal, owners, revoke_token,
+  try_approve, try_hang, try_restart, with_server,
 }
 
 with scenarios
@@ -164,5 +164,19 @@ test "a supervisor who retries a call-off isn't told that it's off while it goes
 
     for supervisor in [site.sue, site.sam] { _ = try_approve(supervisor, site.lock) }
     expect is_refusal(sam.delete(path), 409, "lock_overridden")
+  })
+}
+
+test "a full disk doesn't stop what keeps people safe: a stop, a lock, a call-off or a revocation" {
+  with_anns_lock(site => {
+    add_turbine("t2")
+    expect try_approve(site.sue, site.lock).status() == 202
+
+    main_host().edit_disk(disk => { disk.free_bytes = 0 })
+    expect try_approve(site.sam, hung(site.ann, "t1", "hydraulic")).status() == 507
+    expect site.ann.post("/turbines/t2/stop", "").status() == 200
+    expect try_hang(site.ann, "t2", "electrical").status() == 201
+    expect site.sam.delete("{site.lock}/override").status() == 204
+    revoke_token(site.sue)
   })
 }
