@@ -12,16 +12,22 @@
 4. A supervisor's approval counts only for the lock that it was given for, and never for one hung later.
 5. If my lock and a restart arrive together, only one succeeds. A running turbine never has a lock on it.
 6. Once I'm told that my lock is hung, no crash or power failure loses it.
-7. Only technicians hang locks, only supervisors approve overrides, and only operators restart.
+7. Only technicians hang locks, only supervisors approve overrides, and only operators restart. Only a supervisor calls off an override.
+8. Turbines and sources are never removed or renamed, and every lock is on one of its turbine's sources.
+9. What I'm told about a lock, an override, a stop or a restart is never an old answer played again.
+10. A token is shown once, at enrollment, and is never shown again, saved or logged.
 
 ## Other rules
 - A technician has at most one lock on each source. A second gets 409 `already_locked`.
 - A write to a lock, an override or a turbine's status ignores `idempotency-key`, since an old "granted" or "hung" may no longer be true. A retry is answered from the board as it is now, such as with 409 `already_running`, `lock_removed` or `lock_overridden`.
+- The administrator's writes do honor `idempotency-key`. So a retried registration or new source gets the first reply, with the turbine's status as it was then.
+- When the disk is full, a stop, a lock, a call-off and a revocation still work while the store's reserve lasts. A first approval gets 507.
 - A first approval also lapses if its supervisor is revoked, or while the clock is set back to before it was given. The next approval is then a first one. The 30 minutes are by the machine's clock, so setting that back into them opens a lapsed approval again.
 - Approving again while your own approval is open gets 409 `already_approved`, and doesn't extend it.
 - The history shows only the approvals that took a lock off, and starts with the lock that was hung last. It's never trimmed. A turbine shows only its latest stop or restart.
 - A lost token can't be replaced, since whoever replaced it could remove that person's locks. Revoke them and enroll them again. They're then a new person, so their old locks need an override.
 - Two people who aren't revoked can't have the same name, ignoring case and spaces at either end.
 - The administrator can read the board, but can't stop, lock, override or restart.
-- Turbines and sources are never removed or renamed. Their names are 1 to 64 of a-z, 0-9 and `-`.
+- A refusal's message names each owner once. It has a name twice if a revoked person and a new one share it.
+- The name of a turbine or a source is 1 to 64 of a-z, 0-9 and `-`.
 - A turbine has 1 to 50 sources, and at most 1,000 locks at once. A person's name has at most 100 characters and a reason at most 2,000, and each needs a letter.

@@ -51,17 +51,28 @@ An error is `{"error": CODE, "message": …}`. A page is `{"items": […], "next
 
 **Proved for every change that any route can save** (`State.rules` in src/state.stet, which also checks each change as it's made):
 - No lock is ever on a running turbine. So a turbine isn't restarted under a lock, and takes no lock after a restart until it's stopped again.
+- Turbines and their sources are never removed or renamed, and every lock is on one of its turbine's sources.
 - A lock's owner and source never change. It comes off only by its owner, or by two different supervisors who each approved that lock within 30 minutes.
-- A new lock has no approval, and a supervisor can only approve in their own name.
-- Each lock that comes off goes on record, with both approvals if it was overridden, and the record is never edited.
-- Only a technician hangs a lock, only an operator restarts, and nobody's role changes.
+- A new lock has no approval, a supervisor can only approve in their own name, and only a supervisor calls off an override.
+- Each lock that comes off goes on record, with both approvals if it was overridden, and the record is never edited. A lock is dated when it's hung and when it comes off.
+- Only a technician hangs a lock, only an operator restarts, and nobody's role changes. A turbine starts as running, and each stop or restart is saved under the name of the enrolled person who made it.
 
 **Proved of the functions that decide** (src/board.stet):
-- An operator's restart of a stopped turbine is granted exactly when it has no lock. A refusal lists every lock on that turbine, and no others.
-- An owner can always remove their lock, and a second supervisor in time always completes an override. An approval is saved with the reason that was given, and touches no other lock.
+- A technician's lock on a source of a stopped turbine is accepted, unless theirs is already on that source or the turbine has 1,000. It changes nothing else.
+- Anyone who is enrolled and not revoked can report a stop. It changes only that turbine's status and who set it when, and a second report changes nothing.
+- An operator's restart of a stopped turbine is granted exactly when it has no lock. A grant touches no lock and no other turbine, and a refusal changes nothing.
+- An owner can always remove their lock. A supervisor can always approve unless their own approval is open, and a second one in time always completes the override. An approval is saved with the reason that was given. None of these touches another lock or a turbine.
+- A supervisor can always call off the override of a lock that's still on. That drops the lock's approval, and changes nothing else.
 
-The proofs take the store's word that changes happen one at a time and that no id is given twice, and sign-in's word for who is calling.
+**Proved of replies:**
+- A restart is answered with 200 exactly when it's granted. An operator whose stopped turbine has locks gets a 409, whose JSON shows every lock on that turbine with its owner's id and name, and no other lock. Its message has each of those names (src/restarts.stet). That the message names nobody else is only tested.
+- The view of an overridden lock has both supervisors and their reasons (src/views.stet). Which records are on a page of the history is only tested.
+- How a turbine, a lock or a record is shown, and whether the board accepts a request or why not, doesn't depend on anyone's token (src/privacy.stet). The routes for people, the handlers and the log are only tested for that.
 
-**Only tested:** sign-in and revocation, turning those decisions into HTTP replies (including the owners' names in a refusal), that a technician's valid lock is accepted, and that acknowledged locks survive crashes, power failures and a bad disk. The tests also race locks against restarts, in simulation and on the built server, and compare the server with a plain model.
+**Where the proofs stop.** They take the store's word that changes happen one at a time and that its tables work, and sign-in's word for who is calling. "Accepted" and "always" are about the decision, so the store may still fail to save it, and they leave out a call that panics, as it would if the store gave an id twice. That each handler passes on the turbine, lock and reason that it was sent is only tested.
 
-**Checked at run time:** that only the administrator enrolls or revokes people, and that a name or a reason isn't blank.
+**Checked by the compiler:** only src/state.stet can write to the store (package.stet), so every route saves through `write_board`, or `write_as_admin` for the administrator. That `write_board` never replays an old answer is tested, on each of its six routes.
+
+**Checked at run time:** that only the administrator enrolls or revokes people and adds turbines or sources, that a new lock doesn't have the id of an old one, and that a name or a reason isn't blank.
+
+**Only tested:** sign-in and revocation, the other HTTP replies, working on a full disk, and that an acknowledged lock, call-off or revocation survives crashes, power failures and a bad disk. The tests race locks against restarts, in simulation and on the built server. They also compare the server with a plain model, through revocations and repeated idempotency keys, down to the supervisors and reasons in the history.
