@@ -77,7 +77,14 @@ fn answer(edit state: State, by: Str, now: Moment, turbine: Str) -> Response {
   claim (succeeds and result.status == 200) == (may_ask and is_clear)
   claim if may_ask and not is_clear { succeeds and result.status == 409 }
 
-  // The bytes of that 409 name whose locks remain.
+  // After a 200 the turbine is no longer stopped, and after anything else the board is as it was.
+  claim if succeeds and result.status == 200 {
+    not board.is_stopped(state, turbine)
+  } else {
+    identical(state, old state)
+  }
+
+  // The bytes of a 409 name whose locks remain.
   claim if succeeds and result.status != 200 {
     any sent: Refusal {
       result.bytes() is some(body)
