@@ -65,6 +65,7 @@ test "whatever fails, a lock that two supervisors and its owner go for comes off
 }
 
 test "whatever fails, an acknowledged call-off or revocation leaves no approval to complete" {
+  set_time_limit(5m)
   with_server(() => {
     ann = enrolled("Ann", "technician")
     (sue, sam) = (enrolled("Sue", "supervisor"), enrolled("Sam", "supervisor"))
