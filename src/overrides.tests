@@ -63,7 +63,7 @@ test "an approval takes a supervisor and a reason" {
     }
 
     expect site.sam.post("{site.lock}/override", "\{}").status() == 400
-    for reason in ["", " \n", "-", "\u{200b}", "a".repeat(2_001)] {
+    for reason in ["", " \n", "-", "\u{200b}", "\u{3164}", "a".repeat(2_001)] {
       expect try_approve(site.sam, site.lock, reason).status() == 400
     }
 

@@ -31,7 +31,7 @@ test "a name is enrolled once, however it's typed, even after a crash" {
 
 test "a person needs a name and a known role" {
   with_server(() => {
-    for name in ["", " ", "...", "a".repeat(101)] {
+    for name in ["", " ", "...", "\u{3164}", "a".repeat(101)] {
       expect try_enroll(name, "operator").status() == 400
     }
 
