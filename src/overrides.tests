@@ -1,8 +1,9 @@
 import tasks
+import unicode
 import server/scenarios { TestClient, kill, main_host, move_clock, start }
 import ./scenes {
   add_stopped_turbine, add_turbine, admin, enrolled, hung, is_refusal, owners, revoke_token,
-  try_approve, try_hang, try_restart, with_server,
+  try_approve, try_enroll, try_hang, try_restart, with_server,
 }
 
 with scenarios
@@ -68,6 +69,25 @@ test "an approval takes a supervisor and a reason" {
     }
 
     expect owners(try_restart(site.olga, "t1")) == ["Ann"]
+  })
+}
+
+// Unicode lists the characters that show as nothing.
+test "no invisible characters pass for a reason or a name, or spoil one that can be read" {
+  var invisible = List<Text>()
+  for code in 0..=0x10ffff {
+    c = Char.of(u32(code)) else continue
+    if unicode.is_default_ignorable(c) or c.is_space() { invisible.push("{c}") }
+  }
+
+  with_anns_lock(site => {
+    for some_of_them in invisible.chunks(99) {
+      blank = some_of_them.join("")
+      expect try_enroll(blank, "supervisor").status() == 400
+      expect try_approve(site.sue, site.lock, blank).status() == 400
+      expect try_approve(site.sue, site.lock, "{blank}병").status() == 202
+      expect site.sue.delete("{site.lock}/override").status() == 204
+    }
   })
 }
 
