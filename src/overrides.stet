@@ -3,7 +3,7 @@ import json { Json }
 import server/http { Request, Response, SignedIn }
 import server/verbs { Verbs }
 import ./board
-import ./state { write_board, Reason }
+import ./state { write_board, NewReason }
 import ./views
 
 pub fn add_routes(edit router: http.Router<Text>) {
@@ -11,7 +11,7 @@ pub fn add_routes(edit router: http.Router<Text>) {
   router.write("DELETE /turbines/:turbine/locks/:id/override", call_off)
 }
 
-data NewApproval is Json { reason: Reason }
+data NewApproval is Json { reason: NewReason }
 
 fn approve(
   caller: SignedIn<Text>,

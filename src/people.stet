@@ -8,7 +8,7 @@ import server/auth
 import server/http { Request, Response, SignedIn, Staff }
 import server/verbs { Verbs }
 import ./paging { Page, Wanted }
-import ./state { admin_level, database, write_as_admin, Name, Person, Role }
+import ./state { admin_level, database, write_as_admin, NewName, Person, Role }
 
 pub fn add_routes(edit router: http.Router<Text>) {
   router.read("GET /me", show_self)
@@ -48,7 +48,7 @@ fn list(_: Staff<Text>, request: Request, wanted: Wanted) -> Page<PersonView> {
   })
 }
 
-data NewPerson is Json { name: Name, role: Role }
+data NewPerson is Json { name: NewName, role: Role }
 
 // Only the token's hash is saved, so this response is the one time that it's shown.
 fn enroll(admin: Staff<Text>, request: Request, new: NewPerson) -> Response {

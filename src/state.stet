@@ -15,10 +15,17 @@ pub type Role = technician | supervisor | operator
 pub Role is Json
 
 // Blanks, dots and invisible characters name nobody and explain nothing.
-pub fn has_words(text: Str) -> Bool { text.char_list().any(c => unicode.is_letter(c)) }
+fn has_visible_letter(text: Str) -> Bool {
+  text.char_list().any(c => unicode.is_letter(c) and not unicode.is_default_ignorable(c))
+}
+
+// This is all that's known of a saved name or reason. Take a new one as a NewName or a NewReason.
+fn has_words(text: Str) -> Bool { text.char_list().any(c => unicode.is_letter(c)) }
 
 pub type Name = Text
   where it.char_count() <= 100 and has_words(it), "must have a letter, and at most 100 characters"
+
+pub type NewName = Name where has_visible_letter(it), "must have a letter that can be seen"
 
 // Someone who is revoked keeps their row, so that their locks can still be named.
 pub data Person { name: Name, role: Role, token_hash: Text, is_revoked: Bool = false }
@@ -56,6 +63,8 @@ pub type LockKey = (Text, Text)
 pub type Reason = Text
   where it.char_count() <= 2_000 and has_words(it),
     "must have a letter, and at most 2,000 characters"
+
+pub type NewReason = Reason where has_visible_letter(it), "must have a letter that can be seen"
 
 pub data Approval { supervisor: Text, reason: Reason, at: Moment }
 
