@@ -25,7 +25,9 @@ test "a name is enrolled once, however it's typed, even after a crash" {
     expect try_enroll("Sue Park", "supervisor").status() == 201
     kill()
     start([])
-    expect is_refusal(try_enroll(" sue PARK", "supervisor"), 409, "name_taken")
+    for name in [" sue PARK", "Sue\u{a0}Park"] {
+      expect is_refusal(try_enroll(name, "supervisor"), 409, "name_taken")
+    }
   })
 }
 
