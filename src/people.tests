@@ -1,4 +1,5 @@
 import tasks
+import unicode
 import server/scenarios {
   anonymous, count_writes_containing, kill, run_command, set_disk_fault, start, wait,
 }
@@ -27,6 +28,39 @@ test "a name is enrolled once, however it's typed, even after a crash" {
     start([])
     for name in [" sue PARK", "Sue\u{a0}Park"] {
       expect is_refusal(try_enroll(name, "supervisor"), 409, "name_taken")
+    }
+  })
+}
+
+type Quirk = upper_case | full_width | no_break_space | extra_space | invisible_at(u8, u8)
+
+// Returns the same name, as another keyboard or a paste might give it.
+fn retyped(name: Str, quirk: Quirk) -> Text {
+  match quirk {
+    :upper_case => unicode.upper(name)
+    :full_width => name.replace("P", "Ｐ")
+    :no_break_space => name.replace(" ", "\u{a0}")
+    :extra_space => name.replace(" ", " \t")
+    :invisible_at(at, kind) => {
+      invisible = ["\u{ad}", "\u{200b}", "\u{200e}", "\u{2060}", "\u{3164}", "\u{feff}"]
+      var parts = name.char_list().map(c => "{c}")
+      parts.insert(Int(at) % (parts.size + 1), invisible[Int(kind) % invisible.size])
+      parts.join("")
+    }
+  }
+}
+
+test "a name that reads the same is taken, and one that reads differently is free" (
+  quirks: [Quirk?; 5],
+) {
+  var name = "Zoe\u{308} Park"
+  for quirk in quirks { name = retyped(name, quirk else continue) }
+
+  with_server(() => {
+    expect try_enroll(name, "supervisor").status() == 201
+    expect is_refusal(try_enroll("Zoë Park", "supervisor"), 409, "name_taken")
+    for other in ["Zoe Park", "Zoë Park 2"] {
+      expect try_enroll(other, "supervisor").status() == 201
     }
   })
 }
