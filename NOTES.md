@@ -26,7 +26,7 @@
 - Approving again while your own approval is open gets 409 `already_approved`, and doesn't extend it.
 - The history shows only the approvals that took a lock off, and starts with the lock that was hung last. It's never trimmed. A turbine shows only its latest stop or restart.
 - A lost token can't be replaced, since whoever replaced it could remove that person's locks. Revoke them and enroll them again. They're then a new person, so their old locks need an override.
-- Two people who aren't revoked can't have the same name, ignoring case and spaces at either end.
+- Two people who aren't revoked can't have the same name, ignoring case, the kind and number of spaces, the width of letters and invisible characters.
 - The administrator can read the board, but can't stop, lock, override or restart.
 - A refusal's message names each owner once. It has a name twice if a revoked person and a new one share it.
 - The name of a turbine or a source is 1 to 64 of a-z, 0-9 and `-`.

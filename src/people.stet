@@ -3,12 +3,11 @@ import codec
 import error
 import json { Json }
 import keys
-import unicode
 import server/auth
 import server/http { Request, Response, SignedIn, Staff }
 import server/verbs { Verbs }
 import ./paging { Page, Wanted }
-import ./state { admin_level, database, write_as_admin, NewName, Person, Role }
+import ./state { admin_level, database, name_as_read, write_as_admin, NewName, Person, Role }
 
 pub fn add_routes(edit router: http.Router<Text>) {
   router.read("GET /me", show_self)
@@ -55,7 +54,7 @@ fn enroll(admin: Staff<Text>, request: Request, new: NewPerson) -> Response {
   token = auth.new_token()
   person = Person { name: new.name, role: new.role, token_hash: codec.hex(token.hash) }
   response = write_as_admin(request, admin, (state, tx) => {
-    if state.people.find(it => it.name, unicode.name_key(person.name)) is not none {
+    if state.people.count_by(it => it.name_as_read, name_as_read(person.name)) > 0 {
       fail error.conflict("Someone with that name is already enrolled.", code: "name_taken")
     }
 

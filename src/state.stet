@@ -30,13 +30,28 @@ pub type NewName = Name where has_visible_letter(it), "must have a letter that c
 // Someone who is revoked keeps their row, so that their locks can still be named.
 pub data Person { name: Name, role: Role, token_hash: Text, is_revoked: Bool = false }
 
-pub data PersonIndexes { token_hash: store.Index<Text>, name: store.Index<Text> }
+// A name without what a reader would overlook: case, spacing, width and invisible characters.
+pub fn name_as_read(name: Str) -> Text {
+  var visible = ""
+  for c in name.chars {
+    if not unicode.is_default_ignorable(c) { visible.push_char(c) }
+  }
+
+  unicode.name_key(unicode.words(unicode.nfkc(visible)).join(" "))
+}
+
+pub data PersonIndexes {
+  token_hash: store.Index<Text>,
+  name: store.Index<Text>,
+  name_as_read: store.Index<Text>,  // not unique, or a board that has such a pair wouldn't start
+}
 
 pub PersonIndexes is store.Indexes<Text, Person> {
   fn add_keys(edit self, _id: Text, person: Person) {
     if person.is_revoked { return }
     @token_hash.add_unique(person.token_hash)
     @name.add_unique(unicode.name_key(person.name))
+    @name_as_read.add(name_as_read(person.name))
   }
 }
 
