@@ -51,3 +51,12 @@ test "no route shows or logs a token or its hash, after the reply that hands it 
     expect secrets.all(secret => since.places_reached(secret).is_empty())
   })
 }
+
+test "a token isn't logged when the administrator tries to revoke it in place of its owner's id" {
+  with_server(() => {
+    token = try_enroll("Ann", "technician").text_at("token")
+    since = checkpoint()
+    expect admin().delete("/people/{token}").status() == 404
+    expect since.places_reached(token).is_empty()
+  })
+}
