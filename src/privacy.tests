@@ -34,8 +34,10 @@ test "no route shows or logs a token or its hash, after the reply that hands it 
     lock_id = try_hang(ann, "t1", "electrical").text_at("id")
     expect try_approve(sue, "/turbines/t1/locks/{lock_id}").status() == 202
 
+    // A token looks like an id, so someone may send one in any part of a path.
+    values: List<Text> = ["t1", lock_id, enrollments[3].text_at("id"), tokens[0]]
+
     // The administrator comes last, since one of their routes revokes Ann.
-    values: List<Text> = ["t1", lock_id, enrollments[3].text_at("id")]
     for client in [anonymous()] + clients + [admin()] {
       for (method, pattern) in served_routes() {
         for path in fill_in_path(pattern, values) {
