@@ -31,3 +31,4 @@
 - A refusal's message names each owner once. It has a name twice if a revoked person and a new one share it.
 - The name of a turbine or a source is 1 to 64 of a-z, 0-9 and `-`.
 - A turbine has 1 to 50 sources, and at most 1,000 locks at once. A person's name has at most 100 characters and a reason at most 2,000, and each needs a letter that can be seen.
+- The log has the path of each write that was saved, on a `saved:` line. For any other request it has only the route, with no ids.

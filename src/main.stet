@@ -39,11 +39,7 @@ fn main() {
   host = settings.host("HOST") else "127.0.0.1"
   port = settings.port("PORT") else 8080
   admin_token = read_admin_token()
-  http_config = http.Config {
-    max_body: 65_536,
-    staff_role: admin_level,
-    logged_params: ["id", "turbine"],
-  }
+  http_config = http.Config { max_body: 65_536, staff_role: admin_level }
 
   // Check the settings first, since opening the data may upgrade it, and that can't be undone.
   http_config.validate(host)

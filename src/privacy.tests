@@ -2,7 +2,8 @@
 import server/rules
 import server/scenarios { anonymous, as_user, checkpoint, fill_in_path, served_routes }
 import ./scenes {
-  add_stopped_turbine, admin, admin_token, try_approve, try_enroll, try_hang, with_server,
+  add_stopped_turbine, admin, admin_token, enrolled, hung, try_approve, try_enroll, try_hang,
+  with_server,
 }
 
 with scenarios
@@ -60,5 +61,22 @@ test "a token isn't logged when the administrator tries to revoke it in place of
     since = checkpoint()
     expect admin().delete("/people/{token}").status() == 404
     expect since.places_reached(token).is_empty()
+  })
+}
+
+test "the log says who was revoked, and which lock came off" {
+  with_server(() => {
+    ann = enrolled("Ann", "technician")
+    turbine = "t".repeat(64)
+    add_stopped_turbine(turbine, ann)
+    lock = hung(ann, turbine, "electrical")
+    for (by, path, status) in [
+      (ann, lock, 200),
+      (admin(), "/people/{ann.get("/me").text_at("id")}", 204),
+    ] {
+      since = checkpoint()
+      expect by.delete(path).status() == status
+      expect since.was_logged(path)
+    }
   })
 }

@@ -148,6 +148,20 @@ pub proof fn new_board_is_safe() {
 
 pub const database = saved_state.Database<State>.new()
 
+// A path is logged only once its change is saved. Until then it may hold a token that someone sent
+// in place of an id.
+fn write(
+  request: Request,
+  by: any saved_state.Author,
+  change: saved_state.Edit<State, Response>,
+) -> Response {
+  saved: LogLine = "saved: {request.method} {request.path} request {request.audit_id()}"
+  database.write(request, by, (state, tx) => {
+    tx.log_after_commit(saved)
+    change(edit state, edit tx)
+  })
+}
+
 // Saves what someone does on the board. The store would answer a repeated idempotency key with its
 // first response, but an old "restart granted" or "lock hung" may no longer be true, so this
 // ignores the key. package.stet lets no other module call `database.write`, so a route can't forget
@@ -157,7 +171,7 @@ pub fn write_board(
   caller: http.SignedIn<Text>,
   change: saved_state.Edit<State, Response>,
 ) -> Response {
-  database.write(request, rules.caller(caller).ignore_idempotency_key(), change)
+  write(request, rules.caller(caller).ignore_idempotency_key(), change)
 }
 
 // A repeat of one of these does get the first response. The rules keep the administrator from
@@ -167,7 +181,7 @@ pub fn write_as_admin(
   admin: http.Staff<Text>,
   change: saved_state.Edit<State, Response>,
 ) -> Response {
-  database.write(request, admin, change)
+  write(request, admin, change)
 }
 
 pub State is saved_state.Stored {
