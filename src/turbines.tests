@@ -1,5 +1,7 @@
 import server/scenarios { anonymous, wait }
-import ./scenes { add_turbine, admin, enrolled, is_refusal, with_server }
+import ./scenes {
+  add_stopped_turbine, add_turbine, admin, enrolled, is_refusal, try_restart, with_server,
+}
 
 with scenarios
 
@@ -66,5 +68,18 @@ test "the administrator's retry under an idempotency key gets the first response
     first = retrying.post("/turbines", body)
     again = retrying.post("/turbines", body)
     expect again.status() == 201 and again.body == first.body
+  })
+}
+
+test "an administrator who retries isn't told that a running turbine is stopped" {
+  with_server(() => {
+    olga = enrolled("Olga", "operator")
+    add_stopped_turbine("t1", olga)
+    retrying = admin().with_header("idempotency-key", "the-same-key")
+    (path, body) = ("/turbines/t1/sources", `{"source":"yaw"}`)
+    expect retrying.post(path, body).text_at("status") == "stopped"
+
+    expect try_restart(olga, "t1").status() == 200
+    expect is_refusal(retrying.post(path, body), 409, "source_exists")
   })
 }
