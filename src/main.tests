@@ -2,10 +2,10 @@
 import tasks
 import server/access_test { Customer }
 import server/request_search
-import server/scenarios { Reply, power_loss, start }
+import server/scenarios { Reply, fill_in_path, power_loss, served_routes, start }
 import ./scenes {
-  add_stopped_turbine, admin, enrolled, hung, owners, try_approve, try_hang, try_restart,
-  with_server,
+  add_stopped_turbine, admin, enrolled, hung, owners, try_approve, try_enroll, try_hang,
+  try_restart, with_server,
 }
 
 with scenarios
@@ -96,6 +96,43 @@ test "when a call-off and a second approval arrive together, the replies agree w
     ending = (called_off.status(), approved.status(), owners(ann.get("/turbines/t1/locks")).size)
     expect ending is (204, 202, 1) | (409, 200, 0)
   })
+}
+
+// Makes every kind of write twice, as every kind of caller, and returns the statuses.
+fn repeat_every_write(sends_key: Bool) -> List<Int> {
+  bodies: List<Text> = [
+    `{"name":"Bo","role":"technician"}`,
+    `{"id":"t3","sources":["electrical"]}`,
+    `{"source":"yaw"}`,
+    `{"reason":"Ann went home"}`,
+  ]
+
+  var statuses = List<Int>()
+  with_server(() => {
+    ann = enrolled("Ann", "technician")
+    clients = [admin(), enrolled("Sue", "supervisor"), ann, enrolled("Olga", "operator")]
+    for id in ["t1", "t2"] { add_stopped_turbine(id, ann) }
+    lock_id = try_hang(ann, "t1", "electrical").text_at("id")
+    values: List<Text> = ["t1", "t2", lock_id, try_enroll("Cy", "operator").text_at("id")]
+    for client in clients {
+      for (method, pattern) in served_routes() {
+        if method == "GET" { continue }
+        for path in fill_in_path(pattern, values) {
+          for body in if method == "POST" { bodies } else { [""] } {
+            key = "key-{statuses.size}"
+            sender = if sends_key { client.with_header("idempotency-key", key) } else { client }
+            for _ in 0..2 { statuses.push(sender.call(method, path, body).status()) }
+          }
+        }
+      }
+    }
+  })
+
+  statuses
+}
+
+test "no route answers a repeat differently for having an idempotency key" {
+  expect repeat_every_write(sends_key: true) == repeat_every_write(sends_key: false)
 }
 
 // Takes a turbine through every state, so that the generated requests can reach each of them.
