@@ -19,8 +19,7 @@
 
 ## Other rules
 - A technician has at most one lock on each source. A second gets 409 `already_locked`.
-- A write to a lock, an override or a turbine's status ignores `idempotency-key`, since an old "granted" or "hung" may no longer be true. A retry is answered from the board as it is now, such as with 409 `already_running`, `lock_removed` or `lock_overridden`.
-- The administrator's writes do honor `idempotency-key`. So a retried registration or new source gets the first reply, with the turbine's status as it was then.
+- Every write ignores `idempotency-key`, since an old "stopped", "granted" or "hung" may no longer be true. A retry is answered from the board as it is now, such as with 409 `already_running`, `lock_removed` or `lock_overridden`.
 - When the disk is full, a stop, a lock, a call-off and a revocation still work while the store's reserve lasts. A first approval gets 507.
 - A first approval also lapses if its supervisor is revoked, or while the clock is set back to before it was given. The next approval is then a first one. The 30 minutes are by the machine's clock, so setting that back into them opens a lapsed approval again.
 - Approving again while your own approval is open gets 409 `already_approved`, and doesn't extend it.

@@ -71,7 +71,7 @@ An error is `{"error": CODE, "message": …}`. A page is `{"items": […], "next
 
 **Where the proofs stop.** They take the store's word that changes happen one at a time and that its tables work, and sign-in's word for who is calling. "Accepted" and "always" are about the decision, so the store may still fail to save it, and they leave out a call that panics, as it would if the store gave an id twice. That each handler passes on the turbine, lock and reason that it was sent is only tested.
 
-**Checked by the compiler:** only src/state.stet can write to the store (package.stet), so every route saves through `write_board`, or `write_as_admin` for the administrator. That `write_board` never replays an old answer is tested, on each of its six routes.
+**Checked by the compiler:** only src/state.stet can write to the store (package.stet), so every route saves through `write_board`. That no route replays an old answer is only tested.
 
 **Checked at run time:** that only the administrator enrolls or revokes people and adds turbines or sources, that a new lock doesn't have the id of an old one, and that a name or a reason isn't blank.
 

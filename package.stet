@@ -7,5 +7,5 @@ limits src/main.stet
   // `including` lets an operator link a subfolder to another disk, which they name in MORE_DATA.
   may edit ($DATA or data) including $MORE_DATA
   nobody may use saved_state.Tx.skip_proof
-  // So that no route can save to the board in a way that replays an old answer.
+  // So that every route saves through `write_board`.
   only src/state may use saved_state.Database.write, saved_state.Database.change

@@ -13,7 +13,7 @@ import ./overrides
 import ./people
 import ./privacy
 import ./restarts
-import ./state { admin_level, database }
+import ./state { admin_level, database, store_options }
 import ./turbines
 
 fn add_routes(edit router: http.Router<Text>) {
@@ -43,7 +43,7 @@ fn main() {
 
   // Check the settings first, since opening the data may upgrade it, and that can't be undone.
   http_config.validate(host)
-  with saved_state.Store = database.open() {
+  with saved_state.Store = database.open(store_options) {
     cores.each(config.core_count(port), _ => {
       http.serve(
         host,

@@ -7,7 +7,7 @@ import server/auth
 import server/http { Request, Response, SignedIn, Staff }
 import server/verbs { Verbs }
 import ./paging { Page, Wanted }
-import ./state { admin_level, database, name_as_read, write_as_admin, NewName, Person, Role }
+import ./state { admin_level, database, name_as_read, write_board, NewName, Person, Role }
 
 pub fn add_routes(edit router: http.Router<Text>) {
   router.read("GET /me", show_self)
@@ -53,7 +53,7 @@ data NewPerson is Json { name: NewName, role: Role }
 fn enroll(admin: Staff<Text>, request: Request, new: NewPerson) -> Response {
   token = auth.new_token()
   person = Person { name: new.name, role: new.role, token_hash: codec.hex(token.hash) }
-  response = write_as_admin(request, admin, (state, tx) => {
+  response = write_board(request, admin, (state, tx) => {
     if state.people.count_by(it => it.name_as_read, name_as_read(person.name)) > 0 {
       fail error.conflict("Someone with that name is already enrolled.", code: "name_taken")
     }
@@ -68,7 +68,7 @@ fn enroll(admin: Staff<Text>, request: Request, new: NewPerson) -> Response {
 
 // There's no way to give a person a new token, since whoever did that could remove their locks.
 fn revoke(admin: Staff<Text>, request: Request, id: Str) -> Response {
-  write_as_admin(request, admin, (state, tx) => {
+  write_board(request, admin, (state, tx) => {
     tx.allow_when_full()
     if not state.people.update(id, person => { person.is_revoked = true }) {
       fail error.not_found()

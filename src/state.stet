@@ -4,7 +4,6 @@ import error
 import json { Json }
 import unicode
 import server/http { Request, Response }
-import server/rules
 import server/saved_state { Tx }
 import server/store
 
@@ -148,9 +147,13 @@ pub proof fn new_board_is_safe() {
 
 pub const database = saved_state.Database<State>.new()
 
-// A path is logged only once its change is saved. Until then it may hold a token that someone sent
-// in place of an id.
-fn write(
+// The store would answer a repeated idempotency key with its first response, but an old "stopped",
+// "restart granted" or "lock hung" may no longer be true. With 0s it ignores the key.
+pub const store_options = saved_state.Options { idempotency_key_ttl: 0s }
+
+// Every route saves through this. It logs the path only once the change is saved, since until then
+// that may hold a token that someone sent in place of an id.
+pub fn write_board(
   request: Request,
   by: any saved_state.Author,
   change: saved_state.Edit<State, Response>,
@@ -160,28 +163,6 @@ fn write(
     tx.log_after_commit(saved)
     change(edit state, edit tx)
   })
-}
-
-// Saves what someone does on the board. The store would answer a repeated idempotency key with its
-// first response, but an old "restart granted" or "lock hung" may no longer be true, so this
-// ignores the key. package.stet lets no other module call `database.write`, so a route can't forget
-// to.
-pub fn write_board(
-  request: Request,
-  caller: http.SignedIn<Text>,
-  change: saved_state.Edit<State, Response>,
-) -> Response {
-  write(request, rules.caller(caller).ignore_idempotency_key(), change)
-}
-
-// A repeat of one of these does get the first response. The rules keep the administrator from
-// touching a lock, an approval or a turbine's status.
-pub fn write_as_admin(
-  request: Request,
-  admin: http.Staff<Text>,
-  change: saved_state.Edit<State, Response>,
-) -> Response {
-  write(request, admin, change)
 }
 
 pub State is saved_state.Stored {

@@ -5,7 +5,7 @@ import server/http { Request, Response, SignedIn, Staff }
 import server/verbs { Verbs }
 import ./board
 import ./paging { Page, Wanted }
-import ./state { database, write_as_admin, write_board, Label, Sources, State, Turbine }
+import ./state { database, write_board, Label, Sources, State, Turbine }
 import ./views { TurbineView }
 
 pub fn add_routes(edit router: http.Router<Text>) {
@@ -36,7 +36,7 @@ data NewTurbine is Json { id: Label, sources: Sources }
 
 // Nobody has said that a new turbine is stopped, so it's taken to be running.
 fn register(admin: Staff<Text>, request: Request, new: NewTurbine) -> Response {
-  write_as_admin(request, admin, (state, tx) => {
+  write_board(request, admin, (state, tx) => {
     if state.turbines.has(new.id) {
       fail error.conflict("That turbine is already registered.", code: "turbine_exists")
     }
@@ -49,7 +49,7 @@ fn register(admin: Staff<Text>, request: Request, new: NewTurbine) -> Response {
 data NewSource is Json { source: Label }
 
 fn add_source(admin: Staff<Text>, request: Request, turbine: Str, new: NewSource) -> Response {
-  write_as_admin(request, admin, (state, _) => {
+  write_board(request, admin, (state, _) => {
     found = board.find_turbine(state, turbine)
     if found.sources.has(new.source) {
       fail error.conflict("The turbine already has that source.", code: "source_exists")

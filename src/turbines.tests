@@ -61,13 +61,12 @@ test "anyone on the crew reports a stop, and a second report changes nothing" {
   })
 }
 
-test "the administrator's retry under an idempotency key gets the first response" {
+test "the administrator's retry under an idempotency key is answered from the board as it is now" {
   with_server(() => {
     retrying = admin().with_header("idempotency-key", "the-same-key")
     body = `{"id":"t1","sources":["electrical"]}`
-    first = retrying.post("/turbines", body)
-    again = retrying.post("/turbines", body)
-    expect again.status() == 201 and again.body == first.body
+    expect retrying.post("/turbines", body).status() == 201
+    expect is_refusal(retrying.post("/turbines", body), 409, "turbine_exists")
   })
 }
 
