@@ -1,6 +1,6 @@
 import tasks
 import unicode
-import server/scenarios { TestClient, kill, main_host, move_clock, start }
+import server/scenarios { TestClient, kill, main_host, move_clock, start, wait }
 import ./scenes {
   add_stopped_turbine, add_turbine, admin, enrolled, hung, is_refusal, owners, revoke_token,
   try_approve, try_enroll, try_hang, try_restart, with_server,
@@ -123,6 +123,34 @@ test "a first approval stays open for 30 minutes" {
     expect try_approve(site.sam, site.lock).status() == 202
     move_clock(30m - 1s)
     expect try_approve(site.sue, site.lock).status() == 200
+  })
+}
+
+test "an approval that has lapsed doesn't open again when the clock is set back" {
+  with_anns_lock(site => {
+    expect try_approve(site.sue, site.lock).status() == 202
+    wait(1h)
+    move_clock(-45m)
+    expect try_approve(site.sam, site.lock).status() == 202
+  })
+}
+
+test "an approval from when the clock was fast doesn't open again as its date comes round" {
+  with_anns_lock(site => {
+    expect try_approve(site.sue, site.lock).status() == 202
+    move_clock(-1h)
+    wait(70m)
+    expect try_approve(site.sam, site.lock).status() == 202
+  })
+}
+
+test "the board shows an approval that's still open after a small step back of the clock" {
+  with_anns_lock(site => {
+    expect try_approve(site.sue, site.lock).status() == 202
+    move_clock(-30s)
+    listed = site.ann.get("/turbines/t1/locks")
+    expect try_approve(site.sam, site.lock).status() == 200
+    expect listed.contains("pending_override")
   })
 }
 
