@@ -154,6 +154,34 @@ test "the board shows an approval that's still open after a small step back of t
   })
 }
 
+// Each is a multiple of 7 minutes, so that the clock stays clear of the window's last seconds.
+type Sevens = Int where 0 <= it <= 6
+type ClockStep = pass(Sevens) | set_forward(Sevens) | set_back(Sevens)
+
+test "whatever the clock does, an approval is open until it first leaves the 30 minutes" (
+  steps: [ClockStep; 4],
+) {
+  set_time_limit(5m)
+  with_anns_lock(site => {
+    expect try_approve(site.sue, site.lock).status() == 202
+    var age = 0s, is_open = true
+    for step in steps {
+      moved = match step {
+        :pass(n) | :set_forward(n) => 7m * n
+        :set_back(n) => -7m * n
+      }
+
+      if step is :pass(_) { wait(moved, jumps: 10) } else { move_clock(moved) }
+      wait(2s)
+      age += moved
+      is_open = is_open and 0s <= age < 30m
+      expect site.ann.get("/turbines/t1/locks").contains("pending_override") == is_open
+    }
+
+    expect try_approve(site.sam, site.lock).status() == if is_open { 200 } else { 202 }
+  })
+}
+
 test "a revoked supervisor's approval lapses, so enrolling again doesn't make them a second one" {
   with_anns_lock(site => {
     expect try_approve(site.sue, site.lock).status() == 202

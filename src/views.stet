@@ -1,6 +1,7 @@
 // What clients are sent. These have types of their own, so that a field that's added to a stored
 // row isn't sent by accident.
 import json { Json }
+import ./board
 import ./state { approval_window, Approval, Lock, LockKey, Released, State, Status, Turbine }
 
 pub data Who is Json { id: Text, name: Text }
@@ -74,6 +75,15 @@ fn lock(state: State, key: LockKey, stored: Lock) -> LockView {
 
 pub fn hanging_lock(state: State, key: LockKey, stored: Lock, now: Moment) -> LockView {
   claim shows(state, result, key, stored)
+
+  // No approval is hidden that a second supervisor could complete, whatever the clock says by then.
+  claim if stored.approval is some(saved) and board.is_a(state, saved.supervisor, :supervisor) {
+    result.pending_override is some(shown)
+      and shows_approval(state, shown.approval, saved)
+      and shown.expires_at == saved.at + 30m
+  } else {
+    result.pending_override is none
+  }
 
   pending_override = state.open_approval(stored, now).map(first => {
     PendingOverride { approval: approval(state, first), expires_at: first.at + approval_window }
