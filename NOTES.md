@@ -21,7 +21,8 @@
 - A technician has at most one lock on each source. A second gets 409 `already_locked`.
 - Every write ignores `idempotency-key`, since an old "stopped", "granted" or "hung" may no longer be true. A retry is answered from the board as it is now, such as with 409 `already_running`, `lock_removed` or `lock_overridden`.
 - When the disk is full, a stop, a lock, a call-off and a revocation still work while the store's reserve lasts. A first approval gets 507.
-- A first approval also lapses if its supervisor is revoked, or while the clock is set back to before it was given. The next approval is then a first one. The 30 minutes are by the machine's clock, so setting that back into them opens a lapsed approval again.
+- A first approval also lapses if its supervisor is revoked, or if the clock is set back by over a minute, to before it was given. The next approval is then a first one.
+- An approval stops counting as soon as it's out of time. The board shows it until that's saved, about a second later, and from then on no change of the clock opens it again.
 - Approving again while your own approval is open gets 409 `already_approved`, and doesn't extend it.
 - The history shows only the approvals that took a lock off, and starts with the lock that was hung last. It's never trimmed. A turbine shows only its latest stop or restart.
 - A lost token can't be replaced, since whoever replaced it could remove that person's locks. Revoke them and enroll them again. They're then a new person, so their old locks need an override.

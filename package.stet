@@ -8,4 +8,5 @@ limits src/main.stet
   may edit ($DATA or data) including $MORE_DATA
   nobody may use saved_state.Tx.skip_proof
   // So that every route saves through `write_board`.
-  only src/state may use saved_state.Database.write, saved_state.Database.change
+  only src/state may use saved_state.Database.write
+  only src/lapses may use saved_state.Database.change

@@ -222,6 +222,24 @@ pub fn call_off(edit state: State, by: Str, key: LockKey) {
   state.locks.put(key, Lock { ..find_lock(state, key), approval: none })
 }
 
+// Drops an approval that's out of time, so that no later change of the clock opens it again.
+pub fn lapse(edit state: State, now: Moment, key: LockKey) {
+  // It drops the approval exactly when that wasn't given in the last 30 minutes. The lock stays on.
+  claim if (old state).locks.row(key) is some(was) {
+    is_recent = was.approval is some(given) and given.at <= now < given.at + 30m
+    state.locks.row(key) == some(if is_recent { was } else { Lock { ..was, approval: none } })
+  }
+
+  // It touches no other lock or approval, no turbine and no record.
+  claim state.locks.differs_only_at((old state).locks, key)
+  claim identical(state, State { ..old state, locks: state.locks })
+
+  lock = state.locks.get(key) else return
+  if lock.approval is some(first) and not first.is_in_time(now) {
+    state.locks.put(key, Lock { ..lock, approval: none })
+  }
+}
+
 pub type Restart = granted | locks_remain(List<(LockKey, Lock)>)
 
 pub fn restart(edit state: State, by: Str, now: Moment, turbine_id: Str) -> Restart {

@@ -18,10 +18,9 @@ data Locks is Json { locks: List<LockView> }
 
 // This isn't sent in pages, so that nobody takes some of the locks for all of them.
 fn list(_: SignedIn<Text>, request: Request, turbine: Str) -> Locks {
-  now = Clock.now()
   database.read(request, state => {
     _ = board.find_turbine(state, turbine)
-    Locks { locks: views.hanging_locks(state, board.locks_on(state, turbine), now) }
+    Locks { locks: views.hanging_locks(state, board.locks_on(state, turbine)) }
   })
 }
 
@@ -32,7 +31,7 @@ fn hang(caller: SignedIn<Text>, request: Request, turbine: Str, new: NewLock) ->
     tx.allow_when_full()
     key = (Text(turbine), tx.new_id())
     lock = board.hang(edit state, tx.user_id, tx.now, key, new.source)
-    http.json_of(201, views.hanging_lock(state, key, lock, tx.now))
+    http.json_of(201, views.hanging_lock(state, key, lock))
   })
 }
 

@@ -1,7 +1,7 @@
 // Compares the server with a plain model, which is written from SPEC.md and NOTES.md and calls none
 // of the server's code. It keeps everyone ever enrolled, every lock ever hung, and a list of the
 // approvals of each.
-import server/scenarios { Reply, TestClient, kill, move_clock, power_loss, start }
+import server/scenarios { Reply, TestClient, kill, move_clock, power_loss, start, wait }
 import ./scenes {
   add_stopped_turbine, enrolled, is_refusal, revoke_token, try_approve, try_hang, try_restart,
   with_server,
@@ -216,7 +216,8 @@ fn Model.play(edit self, step: Step) {
     :revoke_technician(technician) => @revoke(technician.name, "technician")
     :revoke_supervisor(supervisor) => @revoke(supervisor.name, "supervisor")
     :wait_20_minutes => {
-      move_clock(20m)
+      move_clock(20m - 2s)
+      wait(2s)
       @minute += 20
     }
     :crash => {

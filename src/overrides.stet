@@ -3,12 +3,14 @@ import json { Json }
 import server/http { Request, Response, SignedIn }
 import server/verbs { Verbs }
 import ./board
+import ./lapses
 import ./state { write_board, NewReason }
 import ./views
 
 pub fn add_routes(edit router: http.Router<Text>) {
   router.write("POST /turbines/:turbine/locks/:id/override", approve)
   router.write("DELETE /turbines/:turbine/locks/:id/override", call_off)
+  router.background(lapses.watch)
 }
 
 data NewApproval is Json { reason: NewReason }
@@ -23,7 +25,7 @@ fn approve(
   key = (Text(turbine), Text(id))
   write_board(request, caller, (state, tx) => {
     match board.approve(edit state, tx.user_id, tx.now, key, new.reason) {
-      :half_approved(lock) => http.json_of(202, views.hanging_lock(state, key, lock, tx.now))
+      :half_approved(lock) => http.json_of(202, views.hanging_lock(state, key, lock))
       :overridden(record) => http.json_of(200, views.released(state, key, record))
     }
   })

@@ -1,6 +1,6 @@
 import tasks
 import unicode
-import server/scenarios { TestClient, kill, main_host, move_clock, start, wait }
+import server/scenarios { TestClient, kill, main_host, move_clock, power_loss, start, wait }
 import ./scenes {
   add_stopped_turbine, add_turbine, admin, enrolled, hung, is_refusal, owners, revoke_token,
   try_approve, try_enroll, try_hang, try_restart, with_server,
@@ -119,7 +119,13 @@ test "a first approval stays open for 30 minutes" {
   with_anns_lock(site => {
     expect try_approve(site.sue, site.lock).status() == 202
     move_clock(each(30m, 24h * 3_650, -1h))
-    expect not site.ann.get("/turbines/t1/locks").contains("pending_override")
+
+    // It stops counting at once, and leaves the list when that has been saved.
+    if each(false, true) {
+      wait(2s)
+      expect not site.ann.get("/turbines/t1/locks").contains("pending_override")
+    }
+
     expect try_approve(site.sam, site.lock).status() == 202
     move_clock(30m - 1s)
     expect try_approve(site.sue, site.lock).status() == 200
@@ -130,7 +136,9 @@ test "an approval that has lapsed doesn't open again when the clock is set back"
   with_anns_lock(site => {
     expect try_approve(site.sue, site.lock).status() == 202
     wait(1h)
+    power_loss()
     move_clock(-45m)
+    start([])
     expect try_approve(site.sam, site.lock).status() == 202
   })
 }
@@ -254,5 +262,17 @@ test "a full disk doesn't stop what keeps people safe: a stop, a lock, a call-of
     expect try_hang(site.ann, "t2", "electrical").status() == 201
     expect site.sam.delete("{site.lock}/override").status() == 204
     revoke_token(site.sue)
+  })
+}
+
+test "a full disk doesn't stop an approval from lapsing" {
+  with_anns_lock(site => {
+    expect try_approve(site.sue, site.lock).status() == 202
+    main_host().edit_disk(disk => { disk.free_bytes = 0 })
+    expect try_approve(site.sam, hung(site.ann, "t1", "hydraulic")).status() == 507
+
+    move_clock(30m)
+    wait(2s)
+    expect not site.ann.get("/turbines/t1/locks").contains("pending_override")
   })
 }

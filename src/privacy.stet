@@ -27,7 +27,7 @@ type Outcome =
 fn answer(edit state: State, by: Str, now: Moment, ask: Ask) -> Outcome {
   match ask {
     :show_turbine(id, turbine) => return :turbine(views.turbine(state, id, turbine))
-    :show_lock(key, lock) => return :lock(views.hanging_lock(state, key, lock, now))
+    :show_lock(key, lock) => return :lock(views.hanging_lock(state, key, lock))
     :show_record(key, record) => return :record(views.released(state, key, record))
     :stop(id) => board.stop(edit state, by, now, id)
     :hang(key, source) => _ = board.hang(edit state, by, now, key, source)

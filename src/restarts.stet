@@ -57,7 +57,7 @@ spec fn shows_no_other_lock(sent: Refusal, state: State, turbine: Str) -> Bool {
   }
 }
 
-fn refusal(state: State, rows: [(LockKey, Lock)], now: Moment) -> Refusal {
+fn refusal(state: State, rows: [(LockKey, Lock)]) -> Refusal {
   claim result.error == "locks_remain"
   claim result.locks.size == rows.size
   claim every at, row in rows {
@@ -65,7 +65,7 @@ fn refusal(state: State, rows: [(LockKey, Lock)], now: Moment) -> Refusal {
       and result.message.contains(result.locks[at].owner.name)
   }
 
-  locks = views.hanging_locks(state, rows, now)
+  locks = views.hanging_locks(state, rows)
   Refusal { error: "locks_remain", message: sentence(owner_names(locks)), locks }
 }
 
@@ -97,7 +97,7 @@ fn answer(edit state: State, by: Str, now: Moment, turbine: Str) -> Response {
 
   match board.restart(edit state, by, now, turbine) {
     :granted => http.json_of(200, views.turbine(state, turbine, board.find_turbine(state, turbine)))
-    :locks_remain(rows) => http.json(409, json.encode(refusal(state, rows, now)))
+    :locks_remain(rows) => http.json(409, json.encode(refusal(state, rows)))
   }
 }
 

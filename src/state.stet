@@ -85,9 +85,20 @@ pub data Approval { supervisor: Text, reason: Reason, at: Moment }
 // How long the first approval of an override waits for the second.
 pub const approval_window = 30m
 
+// One that's dated in the future isn't, since the clock has been set back and its age is unknown.
+pub fn Approval.is_in_time(self, now: Moment) -> Bool { @at <= now < @at + approval_window }
+
 // The first approval of an override is kept in the lock itself, so that it can't outlast that lock.
 // It may have lapsed, so read it with `State.open_approval`.
 pub data Lock { owner: Text, source: Label, hung_at: Moment, approval: Approval? = none }
+
+pub data LockIndexes { approved_at: store.Index<Moment> }
+
+pub LockIndexes is store.Indexes<LockKey, Lock> {
+  fn add_keys(edit self, _key: LockKey, lock: Lock) {
+    if lock.approval is some(approval) { @approved_at.add(approval.at) }
+  }
+}
 
 pub type Release = removed | overridden(first: Approval, second: Approval)
 
@@ -99,7 +110,7 @@ pub data Released { lock: Lock, how: Release, at: Moment }
 pub type State {
   pub people: store.Table<Text, Person, store.InMemory, PersonIndexes> = store.Table(),
   pub turbines: store.Table<Text, Turbine> = store.Table(),
-  pub locks: store.Table<LockKey, Lock> = store.Table(),
+  pub locks: store.Table<LockKey, Lock, store.InMemory, LockIndexes> = store.Table(),
   pub released: store.Table<LockKey, Released> = store.Table(),
 }
 
@@ -116,12 +127,16 @@ pub fn State.role_of(self, person_id: Str) -> Role? {
   if person.is_revoked { none } else { person.role }
 }
 
-// Returns the lock's first approval, if a second supervisor could complete it now. One that's dated
-// in the future doesn't count, since the clock has been set back and its age is unknown.
-pub fn State.open_approval(self, lock: Lock, now: Moment) -> Approval? {
+// Returns the lock's first approval, unless its supervisor has been revoked.
+pub fn State.pending_approval(self, lock: Lock) -> Approval? {
   first = try lock.approval
-  is_in_time = first.at <= now < first.at + approval_window
-  if is_in_time and @role_of(first.supervisor) == some(:supervisor) { first } else { none }
+  if @role_of(first.supervisor) == some(:supervisor) { first } else { none }
+}
+
+// Returns the lock's first approval, if a second supervisor could complete it now.
+pub fn State.open_approval(self, lock: Lock, now: Moment) -> Approval? {
+  first = try @pending_approval(lock)
+  if first.is_in_time(now) { first } else { none }
 }
 
 // Nobody's lock is on a turbine that may be turning. Every change is proved to keep this true.
@@ -282,8 +297,9 @@ pub State is saved_state.Stored {
     proved require kept_own_approval
 
     by_supervisor = locks.all_changes(before.locks, (_, was, now) => match (was, now) {
-      (some(old_lock), some(lock)) =>
-        lock.approval == old_lock.approval or before.role_of(tx.user_id) == some(:supervisor)
+      (some(old_lock), some(lock)) => lock.approval == old_lock.approval
+        or before.role_of(tx.user_id) == some(:supervisor)
+        or (old_lock.approval is some(lapsed) and not lapsed.is_in_time(tx.now))
       else => true
     })
 

@@ -266,6 +266,15 @@ test "only a supervisor calls off an override" {
   }
 }
 
+test "the server itself drops an approval only when it's out of time" {
+  for (age, is_out_of_time) in [(-1ms, true), (0s, false), (30m - 1ms, false), (30m, true)] {
+    var before = stopped_board()
+    before.locks.insert(anns_key, approved(approval("sue", age)))
+    expect broken_by("", before, state => state.locks.put(anns_key, approved(none)))
+      == if is_out_of_time { "" } else { "only a supervisor calls off an override" }
+  }
+}
+
 // Returns the rule that `by` breaks by overriding a lock that holds the approval `stored`.
 fn broken_by_override(by: Str, stored: Approval?, first: Approval, second: Approval) -> Text {
   var before = stopped_board()

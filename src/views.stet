@@ -73,7 +73,8 @@ fn lock(state: State, key: LockKey, stored: Lock) -> LockView {
   }
 }
 
-pub fn hanging_lock(state: State, key: LockKey, stored: Lock, now: Moment) -> LockView {
+// This shows an approval until its lapse is saved, since only then is it sure to stay closed.
+pub fn hanging_lock(state: State, key: LockKey, stored: Lock) -> LockView {
   claim shows(state, result, key, stored)
 
   // No approval is hidden that a second supervisor could complete, whatever the clock says by then.
@@ -85,18 +86,18 @@ pub fn hanging_lock(state: State, key: LockKey, stored: Lock, now: Moment) -> Lo
     result.pending_override is none
   }
 
-  pending_override = state.open_approval(stored, now).map(first => {
+  pending_override = state.pending_approval(stored).map(first => {
     PendingOverride { approval: approval(state, first), expires_at: first.at + approval_window }
   })
 
   LockView { ..lock(state, key, stored), pending_override }
 }
 
-pub fn hanging_locks(state: State, rows: [(LockKey, Lock)], now: Moment) -> List<LockView> {
+pub fn hanging_locks(state: State, rows: [(LockKey, Lock)]) -> List<LockView> {
   claim result.size == rows.size
   claim every at, row in rows { shows(state, result[at], row.0, row.1) }
 
-  rows.map(((key, stored)) => hanging_lock(state, key, stored, now))
+  rows.map(((key, stored)) => hanging_lock(state, key, stored))
 }
 
 pub type How = removed | overridden
