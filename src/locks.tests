@@ -1,4 +1,5 @@
-import server/scenarios { kill, start }
+import json
+import server/scenarios { kill, start, wait }
 import ./scenes {
   add_stopped_turbine, add_turbine, admin, enrolled, hung, is_refusal, revoke_token, try_restart,
   owners, try_hang, with_server,
@@ -106,5 +107,41 @@ test "a removal that's retried under its idempotency key is answered from the bo
     expect retrying.delete(first).status() == 200
     expect is_refusal(retrying.delete(first), 409, "lock_removed")
     expect retrying.delete(second).status() == 200
+  })
+}
+
+// Every lock stays in the history for good, so one token mustn't be able to fill the store.
+test "a technician locks out 200 of the largest turbines at once, and then has to slow down" {
+  set_time_limit(5m)
+  with_server(() => {
+    (ann, bo) = (enrolled("Ann", "technician"), enrolled("Bo", "technician"))
+    add_turbine("running")
+    for _ in 0..100 {
+      expect is_refusal(try_hang(ann, "running", "electrical"), 409, "turbine_running")
+    }
+
+    sources = List.filled_by(50, n => "s{n}")
+    for n in 0..200 {
+      body = json.object().put("id", "t{n}").put("sources", sources).finish()
+      expect admin().post("/turbines", body).status() == 201
+      expect ann.post("/turbines/t{n}/stop", "").status() == 200
+      for source in sources { expect try_hang(ann, "t{n}", source).status() == 201 }
+    }
+
+    // She has earned a few more meanwhile. Removing a lock earns none.
+    add_stopped_turbine("last", ann)
+    for _ in 0..50 {
+      reply = try_hang(ann, "last", "electrical")
+      if reply.status() != 201 { break }
+      expect ann.delete("/turbines/last/locks/{reply.text_at("id")}").status() == 200
+    }
+
+    expect is_refusal(try_hang(ann, "last", "electrical"), 429, "too_many")
+    expect try_hang(bo, "last", "electrical").status() == 201
+    oldest = ann.get("/turbines/t0/locks").text_at("locks.0.id")
+    expect ann.delete("/turbines/t0/locks/{oldest}").status() == 200
+
+    wait(10s)
+    expect try_hang(ann, "last", "electrical").status() == 201
   })
 }
