@@ -19,6 +19,7 @@
 
 ## Other rules
 - A technician has at most one lock on each source. A second gets 409 `already_locked`.
+- A technician can hang 10,000 locks in a row, and earns them back at 10,000 a day. Past that, a lock gets 429 `too_many`. A refused lock doesn't count, a removal is never limited, and the count starts afresh with the server.
 - Every write ignores `idempotency-key`, since an old "stopped", "granted" or "hung" may no longer be true. A retry is answered from the board as it is now, such as with 409 `already_running`, `lock_removed` or `lock_overridden`.
 - When the disk is full, a stop, a lock, a call-off and a revocation still work while the store's reserve lasts. A first approval gets 507.
 - A first approval also lapses if its supervisor is revoked, or if the clock is set back by over a minute, to before it was given. The next approval is then a first one.

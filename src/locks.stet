@@ -1,6 +1,7 @@
 // The routes for locks.
 import json { Json }
 import server/http { Request, Response, SignedIn }
+import server/rate
 import server/verbs { Verbs }
 import ./board
 import ./paging { Page, Wanted }
@@ -26,13 +27,26 @@ fn list(_: SignedIn<Text>, request: Request, turbine: Str) -> Locks {
 
 data NewLock is Json { source: Label }
 
+// Each lock ends up in the history for good, and a full store takes nobody's lock. This is far more
+// than a person hangs, and holds a runaway client to about a megabyte a day.
+const locks_per_technician = rate.Rate { name: "locks", n: 10_000, per: 24h, burst: 10_000 }
+
 fn hang(caller: SignedIn<Text>, request: Request, turbine: Str, new: NewLock) -> Response {
-  write_board(request, caller, (state, tx) => {
+  receipt = rate.try_charge(locks_per_technician, caller.id, 1)
+    else fail rate.over_limit_error(locks_per_technician, caller.id)
+
+  response = write_board(request, caller, (state, tx) => {
     tx.allow_when_full()
     key = (Text(turbine), tx.new_id())
     lock = board.hang(edit state, tx.user_id, tx.now, key, new.source)
     http.json_of(201, views.hanging_lock(state, key, lock))
-  })
+  }) catch refusal {
+    rate.refund(locks_per_technician, take receipt)
+    fail refusal
+  }
+
+  rate.commit(take receipt)
+  response
 }
 
 fn remove(caller: SignedIn<Text>, request: Request, turbine: Str, id: Str) -> Response {
