@@ -76,6 +76,9 @@ pub fn hang(edit state: State, by: Str, now: Moment, key: LockKey, source: Label
       and state.locks.row(key) == some(Lock { owner: by, source, hung_at: now, approval: none })
   }
 
+  // What's returned for the reply is what was saved.
+  claim if succeeds { state.locks.row(key) == some(result) }
+
   // It touches nothing but the new lock.
   claim state.locks.differs_only_at((old state).locks, key)
   claim identical(state, State { ..old state, locks: state.locks })

@@ -24,6 +24,9 @@ pub data TurbineView { id: Text, sources: List<Text>, status: Status, since: Mom
 pub TurbineView is Json { writes_null = true }
 
 pub fn turbine(state: State, id: Str, stored: Turbine) -> TurbineView {
+  // A running turbine is never shown as stopped.
+  claim result.id == id and result.status == stored.status and result.since == stored.since
+
   TurbineView {
     id,
     sources: stored.sources.map(source => Text(source)),
