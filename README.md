@@ -53,7 +53,7 @@ An error is `{"error": CODE, "message": …}`. A page is `{"items": […], "next
 - No lock is ever on a running turbine. So a turbine isn't restarted under a lock, and takes no lock after a restart until it's stopped again.
 - Turbines and their sources are never removed or renamed, and every lock is on one of its turbine's sources.
 - A lock's owner and source never change. It comes off only by its owner, or by two different supervisors who each approved that lock within 30 minutes.
-- A new lock has no approval, a supervisor can only approve in their own name, and only a supervisor calls off an override.
+- A new lock has no approval, a supervisor can only approve in their own name, and only a supervisor calls off an override that's still in time.
 - Each lock that comes off goes on record, with both approvals if it was overridden, and the record is never edited. A lock is dated when it's hung and when it comes off.
 - Only a technician hangs a lock, only an operator restarts, and nobody's role changes. A turbine starts as running, and each stop or restart is saved under the name of the enrolled person who made it.
 
@@ -63,16 +63,18 @@ An error is `{"error": CODE, "message": …}`. A page is `{"items": […], "next
 - An operator's restart of a stopped turbine is granted exactly when it has no lock. A grant touches no lock and no other turbine, and a refusal changes nothing.
 - An owner can always remove their lock. A supervisor can always approve unless their own approval is open, and a second one in time always completes the override. An approval is saved with the reason that was given. None of these touches another lock or a turbine.
 - A supervisor can always call off the override of a lock that's still on. That drops the lock's approval, and changes nothing else.
+- A lapse drops an approval exactly when it's out of time, and leaves the lock on. That the server finds those approvals each second (src/lapses.stet) is only tested.
 
 **Proved of replies:**
 - A restart is answered with 200 exactly when it's granted. An operator whose stopped turbine has locks gets a 409, whose JSON shows every lock on that turbine with its owner's id and name, and no other lock. Its message has each of those names (src/restarts.stet). That the message names nobody else is only tested.
+- The view of a turbine has its saved status. The view of a hanging lock has its saved approval, unless that supervisor is revoked, so it hides none that could be completed.
 - The view of an overridden lock has both supervisors and their reasons (src/views.stet). Which records are on a page of the history is only tested.
 - How a turbine, a lock or a record is shown, and whether the board accepts a request or why not, doesn't depend on anyone's token (src/privacy.stet). The routes for people, the handlers and the log are only tested for that.
 
-**Where the proofs stop.** They take the store's word that changes happen one at a time and that its tables work, and sign-in's word for who is calling. "Accepted" and "always" are about the decision, so the store may still fail to save it, and they leave out a call that panics, as it would if the store gave an id twice. That each handler passes on the turbine, lock and reason that it was sent is only tested.
+**Where the proofs stop.** They take the store's word that changes happen one at a time and that its tables work, sign-in's word for who is calling, and the clock's for the time. "Accepted" and "always" are about the decision, so a lock may still be over its technician's rate limit, and the store may still fail to save a change. They also leave out a call that panics, as it would if the store gave an id twice. That each handler passes on the turbine, lock and reason that it was sent is only tested.
 
-**Checked by the compiler:** only src/state.stet can write to the store (package.stet), so every route saves through `write_board`. That no route replays an old answer is only tested.
+**Checked by the compiler:** only src/state.stet can call `database.write`, only src/lapses.stet can call `database.change`, and no code can run the library's jobs or use `act_for` to take someone's name (package.stet). That no route replays an old answer is only tested.
 
-**Checked at run time:** that only the administrator enrolls or revokes people and adds turbines or sources, that a new lock doesn't have the id of an old one, and that a name or a reason isn't blank.
+**Checked at run time:** that only the administrator enrolls or revokes people and adds turbines or sources, that a new lock doesn't have the id of an old one, and that a new name or reason has a letter that isn't invisible.
 
-**Only tested:** sign-in and revocation, the other HTTP replies, working on a full disk, and that an acknowledged lock, call-off or revocation survives crashes, power failures and a bad disk. The tests race locks against restarts, in simulation and on the built server. They also compare the server with a plain model, through revocations and repeated idempotency keys, down to the supervisors and reasons in the history.
+**Only tested:** sign-in and revocation, that a name is enrolled once, the rate limit on locks, the other HTTP replies, working on a full disk, and that an acknowledged lock, call-off or revocation survives crashes, power failures and a bad disk. The tests race locks against restarts, in simulation and on the built server. They also compare the server with a plain model, through revocations and repeated idempotency keys, down to the supervisors and reasons in the history.
