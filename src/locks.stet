@@ -1,4 +1,5 @@
 // The routes for locks.
+import error
 import json { Json }
 import server/http { Request, Response, SignedIn }
 import server/rate
@@ -32,8 +33,10 @@ data NewLock is Json { source: Label }
 const locks_per_technician = rate.Rate { name: "locks", n: 10_000, per: 24h, burst: 10_000 }
 
 fn hang(caller: SignedIn<Text>, request: Request, turbine: Str, new: NewLock) -> Response {
-  receipt = rate.try_charge(locks_per_technician, caller.id, 1)
-    else fail rate.over_limit_error(locks_per_technician, caller.id)
+  receipt = rate.try_charge(locks_per_technician, caller.id, 1) else fail error.with_retry_after(
+    error.new(429, "You've hung too many locks. This one is NOT hung.", code: "too_many"),
+    Duration.from_ms(rate.remaining(locks_per_technician, caller.id).wait_ms),
+  )
 
   response = write_board(request, caller, (state, tx) => {
     tx.allow_when_full()

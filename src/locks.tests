@@ -136,7 +136,8 @@ test "a technician locks out 200 of the largest turbines at once, and then has t
       expect ann.delete("/turbines/last/locks/{reply.text_at("id")}").status() == 200
     }
 
-    expect is_refusal(try_hang(ann, "last", "electrical"), 429, "too_many")
+    refused = try_hang(ann, "last", "electrical")
+    expect is_refusal(refused, 429, "too_many") and refused.text_at("message").contains("NOT hung")
     expect try_hang(bo, "last", "electrical").status() == 201
     oldest = ann.get("/turbines/t0/locks").text_at("locks.0.id")
     expect ann.delete("/turbines/t0/locks/{oldest}").status() == 200
