@@ -1,6 +1,8 @@
 import tasks
 import unicode
-import server/scenarios { TestClient, kill, main_host, move_clock, power_loss, start, wait }
+import server/scenarios {
+  TestClient, kill, main_host, move_clock, power_loss, set_disk_fault, start, wait,
+}
 import ./scenes {
   add_stopped_turbine, add_turbine, admin, enrolled, hung, is_refusal, owners, revoke_token,
   try_approve, try_enroll, try_hang, try_restart, with_server,
@@ -159,6 +161,18 @@ test "the board shows an approval that's still open after a small step back of t
     listed = site.ann.get("/turbines/t1/locks")
     expect try_approve(site.sam, site.lock).status() == 200
     expect listed.contains("pending_override")
+  })
+}
+
+// On a slow disk, the server still sees Sue's approval when Sam's is already on its way.
+test "saving a lapse doesn't drop the approval that has just taken its place" {
+  with_anns_lock(site => {
+    expect try_approve(site.sue, site.lock).status() == 202
+    set_disk_fault(:slow(2s))
+    move_clock(30m)
+    expect try_approve(site.sam, site.lock).status() == 202
+    wait(10s)
+    expect try_approve(site.sue, site.lock).status() == 200
   })
 }
 
