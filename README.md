@@ -1,6 +1,6 @@
 # Turbine Lockout Board
 
-An HTTP service that records technicians' personal safety locks on wind turbines. It grants a restart only once every lock has been removed by its owner or overridden by two supervisors. NOTES.md has the rules, and the questions that SPEC.md leaves open.
+An HTTP service that records technicians' personal safety locks on wind turbines. It grants a restart only once every lock has been removed by its owner or overridden by two supervisors. NOTES.md has the rules, and what the owner has decided where SPEC.md is silent.
 
 ## Running it
 
@@ -22,6 +22,14 @@ In the same shell, with curl and jq:
     call $OLGA POST /turbines/t7/restart      # 409, "Still locked out by Ann."
     call $ANN DELETE /turbines/t7/locks/$LOCK
     call $OLGA POST /turbines/t7/restart      # 200, and t7 is running
+
+## What a site must do itself
+
+The board can't see the turbines or the people, so the site's own procedure has to cover these:
+- **Use a granted restart at once.** The board can't call a grant back, so never keep one for later.
+- **Enroll each person once.** A supervisor who is enrolled under two names can override a lock alone.
+- **Keep the clock right.** It dates the record, and setting it back can lengthen an open approval.
+- **After restoring a backup,** check every turbine's status and locks on the spot, and repeat the revocations that were made after the backup. Do both before anyone restarts a turbine or starts work, since the board has lost whatever came later. The same goes for a data file that has been cut short.
 
 ## Routes
 
