@@ -41,6 +41,7 @@ Every route but `GET /healthz` needs a bearer token. A person is a `technician`,
 | `GET /people` | administrator | Lists people, in pages |
 | `DELETE /people/:id` | administrator | Revokes their token. Their locks stay on |
 | `GET /me` | any person | Shows their id, name and role |
+| `GET /me/locks` | any person | Lists all of their hanging `locks`, oldest first, each with any `pending_override` |
 | `POST /turbines` `{id, sources}` | administrator | Registers a turbine, as `running` |
 | `POST /turbines/:turbine/sources` `{source}` | administrator | Adds an energy source |
 | `GET /turbines`, `GET /turbines/:turbine` | anyone | Lists turbines in pages, or shows one |

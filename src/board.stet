@@ -59,6 +59,21 @@ pub fn locks_on(state: State, turbine_id: Str) -> List<(LockKey, Lock)> {
   state.locks.all().under(turbine_id).to_list()
 }
 
+// Returns the person's locks on every turbine, oldest first, which is the order of their ids.
+pub fn locks_of(state: State, person_id: Str) -> List<(LockKey, Lock)> {
+  claim every key: LockKey {
+    if state.locks.row(key) is some(lock) and lock.owner == person_id { result.has((key, lock)) }
+  }
+
+  claim every row in result {
+    row.1.owner == person_id and state.locks.row(row.0) == some(row.1)
+  }
+
+  var rows = state.locks.all_with_key(it => it.owner, person_id).to_list()
+  rows.sort_by(row => row.0.1[..])
+  rows
+}
+
 pub fn hang(edit state: State, by: Str, now: Moment, key: LockKey, source: Label) -> Lock {
   // A technician's lock on a source of a stopped turbine is accepted, unless theirs is already
   // there or the turbine has 1,000. No other lock is.

@@ -6,11 +6,12 @@ import server/rate
 import server/verbs { Verbs }
 import ./board
 import ./paging { Page, Wanted }
-import ./state { database, write_board, Label }
+import ./state { LockKey, database, write_board, Label, State }
 import ./views { LockView, ReleasedView }
 
 pub fn add_routes(edit router: http.Router<Text>) {
   router.read("GET /turbines/:turbine/locks", list)
+  router.read("GET /me/locks", list_own)
   router.write("POST /turbines/:turbine/locks", hang)
   router.write("DELETE /turbines/:turbine/locks/:id", remove)
   router.read("GET /turbines/:turbine/history", history)
@@ -23,6 +24,34 @@ fn list(_: SignedIn<Text>, request: Request, turbine: Str) -> Locks {
   database.read(request, state => {
     _ = board.find_turbine(state, turbine)
     Locks { locks: views.hanging_locks(state, board.locks_on(state, turbine)) }
+  })
+}
+
+data OwnLocks is Json { locks: List<LockView> }
+
+fn own_locks(state: State, person_id: Str) -> OwnLocks {
+  // My list has every lock of mine that hangs.
+  claim every key: LockKey {
+    if state.locks.row(key) is some(lock) and lock.owner == person_id {
+      any view in result.locks { views.shows(state, view, key, lock) }
+    }
+  }
+
+  // It has no lock that has come off, and nobody else's.
+  claim every view in result.locks {
+    key = (view.turbine, view.id)
+    state.locks.row(key) is some(lock)
+      and lock.owner == person_id
+      and views.shows(state, view, key, lock)
+  }
+
+  OwnLocks { locks: views.hanging_locks(state, board.locks_of(state, person_id)) }
+}
+
+fn list_own(caller: SignedIn<Text>, request: Request) -> OwnLocks {
+  database.read(request, state => {
+    if not state.people.has(caller.id) { fail error.not_found() }
+    own_locks(state, caller.id)
   })
 }
 

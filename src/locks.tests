@@ -1,8 +1,8 @@
 import json
-import server/scenarios { kill, start, wait }
+import server/scenarios { kill, move_clock, start, wait }
 import ./scenes {
   add_stopped_turbine, add_turbine, admin, enrolled, hung, is_refusal, revoke_token, try_restart,
-  owners, try_hang, with_server,
+  lock_paths, owners, try_approve, try_hang, with_server,
 }
 
 with scenarios
@@ -107,6 +107,33 @@ test "a removal that's retried under its idempotency key is answered from the bo
     expect retrying.delete(first).status() == 200
     expect is_refusal(retrying.delete(first), 409, "lock_removed")
     expect retrying.delete(second).status() == 200
+  })
+}
+
+test "my list has my hanging locks on every turbine, as they were hung, whatever the clock says" {
+  with_server(() => {
+    (ann, bo) = (enrolled("Ann", "technician"), enrolled("Bo", "technician"))
+    for id in ["t1", "t2"] { add_stopped_turbine(id, ann) }
+    first = hung(ann, "t2", "electrical")
+    bos = hung(bo, "t2", "electrical")
+    expect ann.delete(hung(ann, "t1", "hydraulic")).status() == 200
+    move_clock(-1h)
+    second = hung(ann, "t1", "electrical")
+    kill()
+    start([])
+    third = hung(ann, "t2", "hydraulic")
+    expect try_approve(enrolled("Sue", "supervisor"), second).status() == 202
+
+    mine = ann.get("/me/locks")
+    expect lock_paths(mine) == [first, second, third]
+    expect mine.text_at("locks.1.pending_override.approval.supervisor.name") == "Sue"
+    expect lock_paths(bo.get("/me/locks")) == [bos]
+
+    revoke_token(ann)
+    expect ann.get("/me/locks").status() == 401
+    expect lock_paths(enrolled("Ann", "technician").get("/me/locks")).is_empty()
+    refused = admin().get("/me/locks")
+    expect refused.status() == 404 and refused.body == admin().get("/me").body
   })
 }
 

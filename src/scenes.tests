@@ -61,6 +61,15 @@ pub fn try_restart(client: TestClient, turbine: Str) -> Reply {
   client.post("/turbines/{turbine}/restart", "")
 }
 
+// The path of each of the locks that a reply lists.
+pub fn lock_paths(reply: Reply) -> List<Text> {
+  List.filled_by(reply.int_at("locks.size"), at => path_at(reply, "locks.{at}"))
+}
+
+fn path_at(reply: Reply, lock: Str) -> Text {
+  "/turbines/{reply.text_at("{lock}.turbine")}/locks/{reply.text_at("{lock}.id")}"
+}
+
 // The name on each of the locks that a reply lists.
 pub fn owners(reply: Reply) -> List<Text> {
   List.filled_by(reply.int_at("locks.size"), at => reply.text_at("locks.{at}.owner.name"))

@@ -92,10 +92,11 @@ pub fn Approval.is_in_time(self, now: Moment) -> Bool { @at <= now < @at + appro
 // It may have lapsed, so read it with `State.open_approval`.
 pub data Lock { owner: Text, source: Label, hung_at: Moment, approval: Approval? = none }
 
-pub data LockIndexes { approved_at: store.Index<Moment> }
+pub data LockIndexes { approved_at: store.Index<Moment>, owner: store.Index<Text> }
 
 pub LockIndexes is store.Indexes<LockKey, Lock> {
   fn add_keys(edit self, _key: LockKey, lock: Lock) {
+    @owner.add(lock.owner)
     if lock.approval is some(approval) { @approved_at.add(approval.at) }
   }
 }
