@@ -41,7 +41,7 @@ Every route but `GET /healthz` needs a bearer token. A person is a `technician`,
 | `GET /people` | administrator | Lists people, in pages |
 | `DELETE /people/:id` | administrator | Revokes their token. Their locks stay on |
 | `GET /me` | any person | Shows their id, name and role |
-| `GET /me/locks` | any person | Lists all of their hanging `locks`, oldest first, each with any `pending_override` |
+| `GET /me/locks` | any person | Lists all of their hanging `locks`, oldest first, each with any `pending_override`. `open_notices` counts their open notices, and `notices` has the first 200 |
 | `POST /turbines` `{id, sources}` | administrator | Registers a turbine, as `running` |
 | `POST /turbines/:turbine/sources` `{source}` | administrator | Adds an energy source |
 | `GET /turbines`, `GET /turbines/:turbine` | anyone | Lists turbines in pages, or shows one |
@@ -51,6 +51,7 @@ Every route but `GET /healthz` needs a bearer token. A person is a `technician`,
 | `DELETE /turbines/:turbine/locks/:id` | its owner | Removes the lock |
 | `POST /turbines/:turbine/locks/:id/override` `{reason}` | supervisor | The first approval gets 202. A different supervisor's, within 30 minutes, takes the lock off (200) |
 | `DELETE /turbines/:turbine/locks/:id/override` | supervisor | Calls off a half-approved override |
+| `GET /notices` | anyone | Lists the site's open notices in pages, oldest override first |
 | `POST /turbines/:turbine/restart` | operator | Grants a restart (200), or refuses with 409 `locks_remain` and the `locks` |
 | `GET /turbines/:turbine/history` | anyone | Lists the locks that have come off, with any approvals, in pages |
 

@@ -74,6 +74,15 @@ pub fn locks_of(state: State, person_id: Str) -> List<(LockKey, Lock)> {
   rows
 }
 
+pub fn count_open_notices(state: State, person_id: Str) -> Int {
+  state.notices.all_by(it => it.open_by_owner).under(person_id).count()
+}
+
+// Returns the locks of the person's first 200 open notices, oldest override first.
+pub fn first_open_notices(state: State, person_id: Str) -> List<LockKey> {
+  state.notices.all_by(it => it.open_by_owner).under(person_id).limit(200).keys()
+}
+
 pub fn hang(edit state: State, by: Str, now: Moment, key: LockKey, source: Label) -> Lock {
   // A technician's lock on a source of a stopped turbine is accepted, unless theirs is already
   // there or the turbine has 1,000. No other lock is.
@@ -160,6 +169,11 @@ pub fn remove(edit state: State, by: Str, now: Moment, key: LockKey) -> Released
   release(edit state, key, Released { lock, how: :removed, at: now })
 }
 
+// Opens the notice of an overridden lock, behind every earlier one.
+pub fn open_notice(edit state: State, key: LockKey, owner: Str) {
+  state.notices.insert(key, :open(owner, state.notices.size()))
+}
+
 pub type Override = half_approved(Lock) | overridden(Released)
 
 pub fn approve(edit state: State, by: Str, now: Moment, key: LockKey, reason: Reason) -> Override {
@@ -191,6 +205,12 @@ pub fn approve(edit state: State, by: Str, now: Moment, key: LockKey, reason: Re
     }
   }
 
+  // A completed override opens a notice for the lock's owner. No other notice is touched.
+  claim state.notices.differs_only_at((old state).notices, key)
+  claim if succeeds and result is :overridden(record) {
+    state.notices.row(key) is some(:open(owner, _)) and owner == record.lock.owner
+  }
+
   // What's returned for the reply is what was saved.
   claim if succeeds {
     match result {
@@ -216,6 +236,7 @@ pub fn approve(edit state: State, by: Str, now: Moment, key: LockKey, reason: Re
     fail error.conflict("A different supervisor has to agree.", code: "already_approved")
   }
 
+  open_notice(edit state, key, lock.owner)
   :overridden(release(edit state, key, Released {
     lock,
     how: :overridden(first, approval),

@@ -27,7 +27,7 @@ fn list(_: SignedIn<Text>, request: Request, turbine: Str) -> Locks {
   })
 }
 
-data OwnLocks is Json { locks: List<LockView> }
+data OwnLocks is Json { locks: List<LockView>, open_notices: Int, notices: List<ReleasedView> }
 
 fn own_locks(state: State, person_id: Str) -> OwnLocks {
   // My list has every lock of mine that hangs.
@@ -45,7 +45,11 @@ fn own_locks(state: State, person_id: Str) -> OwnLocks {
       and views.shows(state, view, key, lock)
   }
 
-  OwnLocks { locks: views.hanging_locks(state, board.locks_of(state, person_id)) }
+  OwnLocks {
+    locks: views.hanging_locks(state, board.locks_of(state, person_id)),
+    open_notices: board.count_open_notices(state, person_id),
+    notices: views.first_open_notices(state, person_id),
+  }
 }
 
 fn list_own(caller: SignedIn<Text>, request: Request) -> OwnLocks {

@@ -9,6 +9,7 @@ import server/config
 import server/http
 import server/saved_state
 import ./locks
+import ./notices
 import ./overrides
 import ./people
 import ./privacy
@@ -21,6 +22,7 @@ fn add_routes(edit router: http.Router<Text>) {
   turbines.add_routes(edit router)
   locks.add_routes(edit router)
   overrides.add_routes(edit router)
+  notices.add_routes(edit router)
   restarts.add_routes(edit router)
   router.health("/healthz", () => true)
 }

@@ -66,6 +66,11 @@ pub fn lock_paths(reply: Reply) -> List<Text> {
   List.filled_by(reply.int_at("locks.size"), at => path_at(reply, "locks.{at}"))
 }
 
+// The path of the lock in each record of the reply's `list`.
+pub fn record_paths(reply: Reply, list: Str) -> List<Text> {
+  List.filled_by(reply.int_at("{list}.size"), at => path_at(reply, "{list}.{at}.lock"))
+}
+
 fn path_at(reply: Reply, lock: Str) -> Text {
   "/turbines/{reply.text_at("{lock}.turbine")}/locks/{reply.text_at("{lock}.id")}"
 }

@@ -106,13 +106,30 @@ pub type Release = removed | overridden(first: Approval, second: Approval)
 // The record of a lock that has come off.
 pub data Released { lock: Lock, how: Release, at: Moment }
 
+// Whether the owner of an overridden lock knows of it. `position` counts the notices before this
+// one, which keeps them in order whatever the clock does.
+pub type Notice = open(owner: Text, position: Int)
+
+// These have only the open notices, so that finding them gets no slower as the history grows.
+pub data NoticeIndexes { open: store.Index<Int>, open_by_owner: store.Index<(Text, Int)> }
+
+pub NoticeIndexes is store.Indexes<LockKey, Notice> {
+  fn add_keys(edit self, _key: LockKey, notice: Notice) {
+    :open(owner, position) = notice
+    @open.add(position)
+    @open_by_owner.add((owner, position))
+  }
+}
+
 // `locks` has those that are hanging now. One that comes off moves to `released`, under the same
-// key.
+// key, and if it was overridden it has a row in `notices` too. That's kept apart, since a record
+// with long reasons is too large to save again on a full disk.
 pub type State {
   pub people: store.Table<Text, Person, store.InMemory, PersonIndexes> = store.Table(),
   pub turbines: store.Table<Text, Turbine> = store.Table(),
   pub locks: store.Table<LockKey, Lock, store.InMemory, LockIndexes> = store.Table(),
   pub released: store.Table<LockKey, Released> = store.Table(),
+  pub notices: store.Table<LockKey, Notice, store.InMemory, NoticeIndexes> = store.Table(),
 }
 
 pub State is store.Tables
@@ -190,7 +207,7 @@ pub State is saved_state.Stored {
   // This runs after every change, whichever route made it. If a rule is broken, nothing is saved.
   fn rules(before: State, after: State, edit tx: Tx) {
     // A new table won't compile until it's listed here.
-    State { people, turbines, locks, released } = after
+    State { people, turbines, locks, released, notices } = after
 
     by_admin = people.all_changes(before.people, (_, _, _) => tx.role >= admin_level)
     tx.guard_rule("only the administrator changes who is enrolled", by_admin)
@@ -341,6 +358,25 @@ pub State is saved_state.Stored {
     kept_rightly_dated =
       tx.keeps_rule("a lock is dated as it's hung and as it comes off", rightly_dated)
     proved require kept_rightly_dated
+
+    has_notice = released.all_changes(before.released, (key, _, now) => {
+      now?.how is not some(:overridden(_, _)) or notices.get(key) is some(:open(_, _))
+    })
+
+    kept_has_notice = tx.keeps_rule("every override opens a notice", has_notice)
+    proved require kept_has_notice
+
+    rightly_opened = notices.all_changes(before.notices, (key, was, now) => {
+      was is not none
+        or (now is some(:open(owner, _))
+          and released.get(key) is some(record)
+          and record.how is :overridden(_, _)
+          and record.lock.owner == owner)
+    })
+
+    kept_rightly_opened =
+      tx.keeps_rule("a notice starts open, for the owner of an overridden lock", rightly_opened)
+    proved require kept_rightly_opened
 
     // The first of these proves what `only_unlocked` and `only_while_stopped` guard. Only tests
     // skip the proofs.

@@ -280,7 +280,10 @@ fn broken_by_override(by: Str, stored: Approval?, first: Approval, second: Appro
   var before = stopped_board()
   before.locks.insert(anns_key, approved(stored))
   record = Released { lock: approved(stored), how: :overridden(first, second), at: Moment.epoch() }
-  broken_by(by, before, state => take_off(edit state, record))
+  broken_by(by, before, state => {
+    take_off(edit state, record)
+    state.notices.insert(anns_key, :open("ann", 0))
+  })
 }
 
 test "an override takes two different supervisors, who each approve in time" {
@@ -291,5 +294,36 @@ test "an override takes two different supervisors, who each approve in time" {
   expect broken_by_override("bo", sue, sue, bo) == release_rule
   for first in [sam, bo, approval("sue", 30m), approval("sue", -1ms)] {
     expect broken_by_override("sam", first, first, sam) == release_rule
+  }
+}
+
+// The stopped board, with Ann's lock on it, which Sue has approved an override of.
+fn half_approved_board() -> State {
+  var state = stopped_board()
+  state.locks.insert(anns_key, approved(approval("sue")))
+  state
+}
+
+fn override(edit state: State, notice: Notice?) {
+  how = Release.overridden(approval("sue"), approval("sam"))
+  take_off(edit state, Released { lock: approved(approval("sue")), how, at: Moment.epoch() })
+  if notice is some(row) { state.notices.insert(anns_key, row) }
+}
+
+test "every override opens a notice" {
+  expect broken_by("sam", half_approved_board(), state => override(edit state, none))
+    == "every override opens a notice"
+}
+
+test "a notice starts open, for the owner of an overridden lock" {
+  rule = "a notice starts open, for the owner of an overridden lock"
+  (anns, bos) = (Notice.open("ann", 0), Notice.open("bo", 0))
+  expect broken_by("sam", half_approved_board(), state => override(edit state, anns)) == ""
+  expect broken_by("sam", half_approved_board(), state => override(edit state, bos)) == rule
+
+  var after_removal = locked_board()
+  take_off(edit after_removal, removed("ann"))
+  for before in [stopped_board(), locked_board(), after_removal] {
+    expect broken_by("sam", before, state => state.notices.insert(anns_key, anns)) == rule
   }
 }

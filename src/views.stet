@@ -105,18 +105,23 @@ pub fn hanging_locks(state: State, rows: [(LockKey, Lock)]) -> List<LockView> {
 
 pub type How = removed | overridden
 
+pub type NoticeStatus = open
+
+pub data NoticeView is Json { status: NoticeStatus }
+
 pub data ReleasedView is Json {
   lock: LockView,
   how: How,
   released_at: Moment,
   approvals: List<ApprovalView>,
+  notice: NoticeView? = none,
 }
 
 pub fn released(state: State, key: LockKey, record: Released) -> ReleasedView {
   // An override is shown with both supervisors and their reasons, and never as a removal.
   claim shows(state, result.lock, key, record.lock) and result.released_at == record.at
   claim match record.how {
-    :removed => result.how is :removed and result.approvals.is_empty()
+    :removed => result.how is :removed and result.approvals.is_empty() and result.notice is none
     :overridden(first, second) => result.how is :overridden
       and result.approvals.size == 2
       and shows_approval(state, result.approvals[0], first)
@@ -136,6 +141,16 @@ pub fn released(state: State, key: LockKey, record: Released) -> ReleasedView {
       ..view,
       how: :overridden,
       approvals: [approval(state, first), approval(state, second)],
+      notice: NoticeView { status: :open },
     }
   }
+}
+
+// A notice is shown as its lock's record.
+pub fn notice(state: State, key: LockKey) -> ReleasedView {
+  released(state, key, state.released.get(key) else panic("a notice's lock is on record"))
+}
+
+pub fn first_open_notices(state: State, person_id: Str) -> List<ReleasedView> {
+  board.first_open_notices(state, person_id).map(key => notice(state, key))
 }

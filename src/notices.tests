@@ -1,0 +1,98 @@
+import json
+import server/scenarios { TestClient, kill, move_clock, start, wait }
+import ./scenes {
+  add_stopped_turbine, admin, enrolled, hung, record_paths, try_approve, with_server,
+}
+
+with scenarios
+
+data Site { ann: TestClient, bo: TestClient, sue: TestClient, sam: TestClient, olga: TestClient }
+
+// Turbines t7 and t8 are both stopped.
+fn with_site(scene: fn(Site)) {
+  with_server(() => {
+    site = Site {
+      ann: enrolled("Ann", "technician"),
+      bo: enrolled("Bo", "technician"),
+      sue: enrolled("Sue", "supervisor"),
+      sam: enrolled("Sam", "supervisor"),
+      olga: enrolled("Olga", "operator"),
+    }
+
+    for id in ["t7", "t8"] { add_stopped_turbine(id, site.olga) }
+    scene(site)
+  })
+}
+
+fn Site.override(self, lock: Str, reason: Str = "Gone home") {
+  expect try_approve(@sue, lock, reason).status() == 202
+  expect try_approve(@sam, lock, reason).status() == 200
+}
+
+fn open_on_site() -> List<Text> { record_paths(admin().get("/notices?limit=200"), "items") }
+
+fn open_for(owner: TestClient) -> List<Text> { record_paths(owner.get("/me/locks"), "notices") }
+
+// Registers a stopped turbine with 50 sources, and hangs the owner's lock on each.
+fn fifty_locks(owner: TestClient, turbine: Str) -> List<Text> {
+  sources = List.filled_by(50, n => "s{n}")
+  body = json.object().put("id", turbine).put("sources", sources).finish()
+  expect admin().post("/turbines", body).status() == 201
+  expect owner.post("/turbines/{turbine}/stop", "").status() == 200
+  sources.map(source => hung(owner, turbine, source))
+}
+
+test "only a completed override opens a notice, for the lock's owner, and it never expires" {
+  with_site(site => {
+    (removed, overridden) = (hung(site.ann, "t7", "electrical"), hung(site.ann, "t7", "hydraulic"))
+    (called_off, lapsed) = (hung(site.bo, "t7", "electrical"), hung(site.bo, "t7", "hydraulic"))
+    for lock in [removed, overridden, called_off, lapsed] { _ = try_approve(site.sue, lock) }
+    expect site.sam.delete("{called_off}/override").status() == 204
+    removal = site.ann.delete(removed)
+    expect removal.status() == 200 and not removal.body.contains("notice")
+    expect open_on_site().is_empty()
+
+    record = try_approve(site.sam, overridden)
+    expect record.json_at("notice") == `{"status":"open"}`
+    move_clock(24h * 3_650)
+    wait(2s)
+    kill()
+    start([])
+    expect site.olga.get("/notices").json_at("items") == "[{record.body}]"
+    expect site.ann.get("/me/locks").json_at("notices") == "[{record.body}]"
+    expect site.olga.get("/turbines/t7/history").json_at("items")
+      == "[{record.body},{removal.body}]"
+    expect site.bo.get("/me/locks").int_at("open_notices") == 0
+  })
+}
+
+test "notices are in the order of their overrides, when the clock stands still or is set back" {
+  with_site(site => {
+    locks = [
+      hung(site.ann, "t7", "electrical"),
+      hung(site.ann, "t7", "hydraulic"),
+      hung(site.ann, "t8", "electrical"),
+    ].reversed()
+
+    step = each(-30s, -1h)
+    for lock in locks {
+      move_clock(step)
+      site.override(lock)
+    }
+
+    expect open_on_site() == locks and open_for(site.ann) == locks
+  })
+}
+
+test "my list counts all of my open notices, and shows the first 200" {
+  set_time_limit(5m)
+  with_site(site => {
+    locks = ["a", "b", "c", "d", "e"].flat_map(turbine => fifty_locks(site.ann, turbine)).reversed()
+    site.override(hung(site.bo, "t7", "electrical"))
+    for lock in locks[..201] { site.override(lock) }
+
+    mine = site.ann.get("/me/locks")
+    expect mine.int_at("open_notices") == 201 and mine.int_at("locks.size") == 49
+    expect record_paths(mine, "notices") == locks[..200]
+  })
+}
