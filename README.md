@@ -83,7 +83,7 @@ An error is `{"error": CODE, "message": …}`. A page is `{"items": […], "next
 
 **Where the proofs stop.** They take the store's word that changes happen one at a time and that its tables work, sign-in's word for who is calling, and the clock's for the time. "Accepted" and "always" are about the decision, so a lock may still be over its technician's rate limit, and the store may still fail to save a change. They also leave out a call that panics, as it would if the store gave an id twice. That each handler passes on the turbine, lock and reason that it was sent is only tested.
 
-**Checked by the compiler:** only src/state.stet can call `database.write`, only src/lapses.stet can call `database.change`, and no code can run the library's jobs or use `act_for` to take someone's name (package.stet). That no route replays an old answer is only tested.
+**Checked by the compiler:** only src/state.stet can call `database.write`, only src/lapses.stet and src/upgrade.stet can call `database.change`, and no code can run the library's jobs or use `act_for` to take someone's name (package.stet). That no route replays an old answer is only tested.
 
 **Checked at run time:** that only the administrator enrolls or revokes people and adds turbines or sources, that a new lock doesn't have the id of an old one, and that a new name or reason has a letter that isn't invisible.
 

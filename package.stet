@@ -9,6 +9,6 @@ limits src/main.stet
   nobody may use saved_state.Tx.skip_proof
   // So that every route saves through `write_board`.
   only src/state may use saved_state.Database.write
-  only src/lapses may use saved_state.Database.change
+  only src/lapses, src/upgrade may use saved_state.Database.change
   // A job would save without either, and `act_for` would pass the rules under anyone's name.
   nobody may use server/jobs, saved_state.Tx.act_for

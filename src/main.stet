@@ -16,6 +16,7 @@ import ./privacy
 import ./restarts
 import ./state { admin_level, database, store_options }
 import ./turbines
+import ./upgrade
 
 fn add_routes(edit router: http.Router<Text>) {
   people.add_routes(edit router)
@@ -46,6 +47,7 @@ fn main() {
   // Check the settings first, since opening the data may upgrade it, and that can't be undone.
   http_config.validate(host)
   with saved_state.Store = database.open(store_options) {
+    upgrade.open_old_notices()
     cores.each(config.core_count(port), _ => {
       http.serve(
         host,

@@ -106,6 +106,14 @@ pub type Release = removed | overridden(first: Approval, second: Approval)
 // The record of a lock that has come off.
 pub data Released { lock: Lock, how: Release, at: Moment }
 
+pub data ReleasedIndexes { overridden_at: store.Index<Moment> }
+
+pub ReleasedIndexes is store.Indexes<LockKey, Released> {
+  fn add_keys(edit self, _key: LockKey, record: Released) {
+    if record.how is :overridden(_, _) { @overridden_at.add(record.at) }
+  }
+}
+
 // Whether the owner of an overridden lock knows of it. `position` counts the notices before this
 // one, which keeps them in order whatever the clock does.
 pub type Notice = open(owner: Text, position: Int)
@@ -128,7 +136,7 @@ pub type State {
   pub people: store.Table<Text, Person, store.InMemory, PersonIndexes> = store.Table(),
   pub turbines: store.Table<Text, Turbine> = store.Table(),
   pub locks: store.Table<LockKey, Lock, store.InMemory, LockIndexes> = store.Table(),
-  pub released: store.Table<LockKey, Released> = store.Table(),
+  pub released: store.Table<LockKey, Released, store.InMemory, ReleasedIndexes> = store.Table(),
   pub notices: store.Table<LockKey, Notice, store.InMemory, NoticeIndexes> = store.Table(),
 }
 
