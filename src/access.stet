@@ -25,3 +25,9 @@ pub fn permit_owner(lock: Lock, person_id: Str) {
     fail error.forbidden("Only its owner may remove a lock.", code: "not_your_lock")
   }
 }
+
+pub fn permit_acknowledgement(state: State, lock: Lock, person_id: Str) {
+  if lock.owner != person_id or state.role_of(person_id) is none {
+    fail error.forbidden("Only the lock's owner may acknowledge this.", code: "not_your_lock")
+  }
+}

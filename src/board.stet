@@ -2,7 +2,7 @@
 // `by`, and fails to refuse it. None of them knows about requests or the disk.
 import error
 import ./access
-import ./state { Approval, Label, Lock, LockKey, Reason, Released, Role, State, Turbine }
+import ./state { Approval, Label, Lock, LockKey, Notice, Reason, Released, Role, State, Turbine }
 
 // This is far more than a crew hangs, and keeps a list of them all small enough to send.
 const max_locks_per_turbine = 1_000
@@ -277,6 +277,46 @@ pub fn lapse(edit state: State, now: Moment, key: LockKey) {
   if lock.approval is some(first) and not first.is_in_time(now) {
     state.locks.put(key, Lock { ..lock, approval: none })
   }
+}
+
+// Returns the record of the lock, if that has a notice.
+fn find_overridden(state: State, key: LockKey) -> Released {
+  if not state.locks.has(key) and not state.released.has(key) {
+    fail error.not_found("There's no such lock.")
+  }
+
+  if state.released.get(key) is some(record) and record.how is :overridden(_, _) { return record }
+  fail error.conflict("That lock hasn't been overridden, so it has no notice.", code: "no_notice")
+}
+
+fn close_notice(edit state: State, key: LockKey, closed: Notice) {
+  if state.notices.get(key) is not some(:open(_, _)) {
+    fail error.conflict("That notice is already closed.", code: "notice_closed")
+  }
+
+  state.notices.put(key, closed)
+}
+
+// The owner of the lock, if it was overridden and its notice is still open.
+spec fn owner_to_tell(state: State, key: LockKey) -> Text? {
+  record = try state.released.row(key)
+  is_open = record.how is :overridden(_, _) and state.notices.row(key) is some(:open(_, _))
+  if is_open { record.lock.owner } else { none }
+}
+
+pub fn acknowledge(edit state: State, by: Str, now: Moment, key: LockKey) {
+  // Its owner can always acknowledge an open notice, unless they're revoked. Nobody else can.
+  claim succeeds
+    == (owner_to_tell(old state, key) is some(owner) and owner == by and is_on_crew(old state, by))
+  claim if succeeds { state.notices.row(key) == some(:acknowledged(now)) }
+
+  // It touches nothing but that notice.
+  claim state.notices.differs_only_at((old state).notices, key)
+  claim identical(state, State { ..old state, notices: state.notices })
+
+  record = find_overridden(state, key)
+  access.permit_acknowledgement(state, record.lock, by)
+  close_notice(edit state, key, :acknowledged(now))
 }
 
 pub type Restart = granted | locks_remain(List<(LockKey, Lock)>)

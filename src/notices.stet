@@ -1,11 +1,15 @@
 // The routes for the notices that tell a technician that their lock was overridden.
-import server/http { Request, SignedIn }
+import server/http { Request, Response, SignedIn }
 import server/verbs { Verbs }
+import ./board
 import ./paging { Page, Wanted }
-import ./state { database }
+import ./state { database, write_board }
 import ./views { ReleasedView }
 
-pub fn add_routes(edit router: http.Router<Text>) { router.read("GET /notices", list) }
+pub fn add_routes(edit router: http.Router<Text>) {
+  router.read("GET /notices", list)
+  router.write("POST /turbines/:turbine/locks/:id/acknowledge", acknowledge)
+}
 
 // The whole site's open notices, oldest override first.
 fn list(_: SignedIn<Text>, request: Request, wanted: Wanted) -> Page<ReleasedView> {
@@ -14,5 +18,14 @@ fn list(_: SignedIn<Text>, request: Request, wanted: Wanted) -> Page<ReleasedVie
       .all_by(it => it.open)
       .page(wanted.from, wanted.limit, (key, _) => views.notice(state, key))
     Page { items: page.items, next: page.next }
+  })
+}
+
+fn acknowledge(caller: SignedIn<Text>, request: Request, turbine: Str, id: Str) -> Response {
+  key = (Text(turbine), Text(id))
+  write_board(request, caller, (state, tx) => {
+    tx.allow_when_full()
+    board.acknowledge(edit state, tx.user_id, tx.now, key)
+    http.json_of(200, views.notice(state, key))
   })
 }

@@ -1,7 +1,9 @@
 import json
-import server/scenarios { TestClient, kill, move_clock, start, wait }
+import tasks
+import server/scenarios { TestClient, kill, main_host, move_clock, start, wait }
 import ./scenes {
-  add_stopped_turbine, admin, enrolled, hung, record_paths, try_approve, with_server,
+  add_stopped_turbine, admin, enrolled, hung, is_refusal, record_paths, try_acknowledge,
+  try_approve, try_hang, with_server,
 }
 
 with scenarios
@@ -94,5 +96,61 @@ test "my list counts all of my open notices, and shows the first 200" {
     mine = site.ann.get("/me/locks")
     expect mine.int_at("open_notices") == 201 and mine.int_at("locks.size") == 49
     expect record_paths(mine, "notices") == locks[..200]
+  })
+}
+
+test "only its owner acknowledges a notice, once, and the rest of the record stays as it was" {
+  with_site(site => {
+    (lock, other) = (hung(site.ann, "t7", "electrical"), hung(site.ann, "t8", "electrical"))
+    expect is_refusal(try_acknowledge(site.bo, lock), 409, "no_notice")
+    for overridden in [lock, other] { site.override(overridden) }
+    before = site.ann.get("/turbines/t7/history").json_at("items.0")
+
+    move_clock(1h)
+    closed = try_acknowledge(site.ann, lock)
+    expect closed.status() == 200 and closed.is_time_near("notice.at", 0s)
+    (by, at) = (closed.json_at("lock.owner"), closed.json_at("notice.at"))
+    notice = `{"status":"closed","by":` + by + `,"at":` + at + "}"
+    expect closed.body == before.replace(`{"status":"open"}`, notice)
+    expect open_on_site() == [other] and open_for(site.ann) == [other]
+
+    expect is_refusal(try_acknowledge(site.bo, lock), 403, "not_your_lock")
+    expect is_refusal(try_acknowledge(site.ann, lock), 409, "notice_closed")
+    expect site.ann.get("/turbines/t7/history").json_at("items.0") == closed.body
+  })
+}
+
+test "of two acknowledgements that arrive together, one succeeds" {
+  with_site(site => {
+    lock = hung(site.ann, "t7", "electrical")
+    site.override(lock)
+    replies = simulate(only: [], () => tasks.map_index(2, _ => try_acknowledge(site.ann, lock)))
+    expect replies.any(reply => reply.status() == 200)
+    expect replies.any(reply => is_refusal(reply, 409, "notice_closed"))
+  })
+}
+
+test "closing notices between pages makes no other one repeat or go missing" {
+  with_site(site => {
+    locks = fifty_locks(site.ann, "t1")[..6].reversed()
+    for lock in locks { site.override(lock) }
+    first = site.bo.get("/notices?limit=2")
+    expect record_paths(first, "items") == locks[..2]
+
+    closed = [locks[each(0..2)], locks[each(1..6)]]
+    for lock in closed { _ = try_acknowledge(site.ann, lock) }
+    rest = site.bo.get("/notices?from={first.text_at("next")}")
+    expect record_paths(rest, "items") == locks[2..].filter(lock => not closed.has(lock))
+  })
+}
+
+test "on a full disk, an acknowledgement works for as long as a lock does, whatever the reasons" {
+  set_time_limit(5m)
+  with_site(site => {
+    locks = fifty_locks(site.ann, "t1")
+    for lock in locks { site.override(lock, "𠮷".repeat(2_000)) }
+    main_host().edit_disk(disk => { disk.free_bytes = 0 })
+    for lock in locks[1..] { expect try_acknowledge(site.ann, lock).status() == 200 }
+    expect try_hang(site.bo, "t7", "electrical").status() == 201
   })
 }

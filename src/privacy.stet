@@ -15,6 +15,7 @@ pub type Ask =
   | remove(LockKey)
   | approve(LockKey, Reason)
   | call_off(LockKey)
+  | acknowledge(LockKey)
   | restart(Text)
 
 type Outcome =
@@ -34,6 +35,7 @@ fn answer(edit state: State, by: Str, now: Moment, ask: Ask) -> Outcome {
     :remove(key) => _ = board.remove(edit state, by, now, key)
     :approve(key, reason) => _ = board.approve(edit state, by, now, key, reason)
     :call_off(key) => board.call_off(edit state, by, key)
+    :acknowledge(key) => board.acknowledge(edit state, by, now, key)
     :restart(id) => _ = board.restart(edit state, by, now, id)
   }
 

@@ -57,6 +57,10 @@ pub fn try_approve(
   client.post("{lock}/override", json.object().put("reason", reason).finish())
 }
 
+pub fn try_acknowledge(client: TestClient, lock: Str) -> Reply {
+  client.post("{lock}/acknowledge", "")
+}
+
 pub fn try_restart(client: TestClient, turbine: Str) -> Reply {
   client.post("/turbines/{turbine}/restart", "")
 }

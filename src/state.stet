@@ -116,14 +116,14 @@ pub ReleasedIndexes is store.Indexes<LockKey, Released> {
 
 // Whether the owner of an overridden lock knows of it. `position` counts the notices before this
 // one, which keeps them in order whatever the clock does.
-pub type Notice = open(owner: Text, position: Int)
+pub type Notice = open(owner: Text, position: Int) | acknowledged(at: Moment)
 
 // These have only the open notices, so that finding them gets no slower as the history grows.
 pub data NoticeIndexes { open: store.Index<Int>, open_by_owner: store.Index<(Text, Int)> }
 
 pub NoticeIndexes is store.Indexes<LockKey, Notice> {
   fn add_keys(edit self, _key: LockKey, notice: Notice) {
-    :open(owner, position) = notice
+    :open(owner, position) = notice else return
     @open.add(position)
     @open_by_owner.add((owner, position))
   }
@@ -386,6 +386,24 @@ pub State is saved_state.Stored {
       tx.keeps_rule("a notice starts open, for the owner of an overridden lock", rightly_opened)
     proved require kept_rightly_opened
 
+    closed_for_good = notices.all_changes(before.notices, (_, was, now) => match (was, now) {
+      (some(:open(_, _)), some(notice)) => was == now or notice is not :open(_, _)
+      else => was is none or was == now
+    })
+
+    kept_closed_for_good =
+      tx.keeps_rule("a notice can be closed once, but not otherwise changed", closed_for_good)
+    proved require kept_closed_for_good
+
+    rightly_closed = notices.all_changes(before.notices, (key, was, now) => match (was, now) {
+      (some(:open(_, _)), some(notice)) => was == now
+        or (released.get(key) is some(record) and may_close(before, tx, record.lock.owner, notice))
+      else => true
+    })
+
+    kept_rightly_closed = tx.keeps_rule("a notice is closed only by its owner", rightly_closed)
+    proved require kept_rightly_closed
+
     // The first of these proves what `only_unlocked` and `only_while_stopped` guard. Only tests
     // skip the proofs.
     if not tx.skips_proof {
@@ -416,5 +434,12 @@ fn may_release(before: State, tx: Tx, lock: Lock, how: Release) -> Bool {
       and first.supervisor != second.supervisor
       and before.role_of(first.supervisor) == some(:supervisor)
       and first.at <= second.at < first.at + approval_window
+  }
+}
+
+fn may_close(before: State, tx: Tx, owner: Str, closed: Notice) -> Bool {
+  match closed {
+    :open(_, _) => false
+    :acknowledged(at) => owner == tx.user_id and before.role_of(owner) is not none and at == tx.now
   }
 }

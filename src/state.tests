@@ -327,3 +327,46 @@ test "a notice starts open, for the owner of an overridden lock" {
     expect broken_by("sam", before, state => state.notices.insert(anns_key, anns)) == rule
   }
 }
+
+// The stopped board, where Ann's lock has been overridden.
+fn notified_board(notice: Notice) -> State {
+  var state = half_approved_board()
+  override(edit state, notice)
+  state
+}
+
+const anns_notice = Notice.open("ann", 0)
+const acknowledged = Notice.acknowledged(Moment.epoch())
+
+test "a notice can be closed once, but not otherwise changed" {
+  rule = "a notice can be closed once, but not otherwise changed"
+  changes: List<(Notice, Notice)> = [
+    (anns_notice, :open("bo", 0)),
+    (anns_notice, :open("ann", 1)),
+    (acknowledged, anns_notice),
+    (:acknowledged(Moment.epoch() - 1h), acknowledged),
+  ]
+
+  for (was, now) in changes {
+    expect broken_by("ann", notified_board(was), state => state.notices.put(anns_key, now)) == rule
+    expect broken_by("ann", notified_board(was), state => state.notices.remove(anns_key)) == rule
+  }
+}
+
+const closing_rule = "a notice is closed only by its owner"
+
+// Returns the rule that `by` breaks by closing Ann's notice like this.
+fn broken_by_closing(by: Str, closed: Notice, revoked: [Str] = []) -> Text {
+  var before = notified_board(anns_notice)
+  for id in revoked { revoke(edit before, id) }
+  broken_by(by, before, state => state.notices.put(anns_key, closed))
+}
+
+test "only its owner acknowledges a notice, while they're enrolled, and at its own time" {
+  expect broken_by_closing("ann", acknowledged) == ""
+  expect broken_by_closing("ann", acknowledged, revoked: ["ann"]) == closing_rule
+  expect broken_by_closing("ann", :acknowledged(Moment.epoch() - 1ms)) == closing_rule
+  for by in ["bo", "sue", "olga", "admin", ""] {
+    expect broken_by_closing(by, acknowledged) == closing_rule
+  }
+}

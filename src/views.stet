@@ -105,9 +105,25 @@ pub fn hanging_locks(state: State, rows: [(LockKey, Lock)]) -> List<LockView> {
 
 pub type How = removed | overridden
 
-pub type NoticeStatus = open
+pub data ClosingView { by: Who, at: Moment }
+pub type NoticeView = open | closed(ClosingView)
+pub NoticeView is Json { tag = :member("status") }
 
-pub data NoticeView is Json { status: NoticeStatus }
+fn notice_status(state: State, key: LockKey, owner: Str) -> NoticeView {
+  match state.notices.get(key) {
+    none | some(:open(_, _)) => :open
+    some(:acknowledged(at)) => :closed(ClosingView { by: who(state, owner), at })
+  }
+}
+
+// Whether `view` says that the notice is open, or else who closed it and when.
+spec fn shows_notice(state: State, view: NoticeView, key: LockKey, owner: Str) -> Bool {
+  match state.notices.row(key) {
+    none | some(:open(_, _)) => view is :open
+    some(:acknowledged(at)) =>
+      view is :closed(shown) and is_named(state, owner, shown.by) and shown.at == at
+  }
+}
 
 pub data ReleasedView is Json {
   lock: LockView,
@@ -126,6 +142,8 @@ pub fn released(state: State, key: LockKey, record: Released) -> ReleasedView {
       and result.approvals.size == 2
       and shows_approval(state, result.approvals[0], first)
       and shows_approval(state, result.approvals[1], second)
+      and result.notice is some(shown)
+      and shows_notice(state, shown, key, record.lock.owner)
   }
 
   view = ReleasedView {
@@ -141,7 +159,7 @@ pub fn released(state: State, key: LockKey, record: Released) -> ReleasedView {
       ..view,
       how: :overridden,
       approvals: [approval(state, first), approval(state, second)],
-      notice: NoticeView { status: :open },
+      notice: notice_status(state, key, record.lock.owner),
     }
   }
 }
