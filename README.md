@@ -53,6 +53,7 @@ Every route but `GET /healthz` needs a bearer token. A person is a `technician`,
 | `DELETE /turbines/:turbine/locks/:id/override` | supervisor | Calls off a half-approved override |
 | `GET /notices` | anyone | Lists the site's open notices in pages, oldest override first |
 | `POST /turbines/:turbine/locks/:id/acknowledge` | its owner | Closes the notice of an overridden lock, and shows its record |
+| `POST /turbines/:turbine/locks/:id/told` `{note}` | supervisor | Closes the notice of a revoked owner, with a note of how they were told |
 | `POST /turbines/:turbine/restart` | operator | Grants a restart (200), or refuses with 409 `locks_remain` and the `locks` |
 | `GET /turbines/:turbine/history` | anyone | Lists the locks that have come off, with any approvals, in pages |
 

@@ -3,14 +3,14 @@
 import error
 import ./state { Lock, Role, State }
 
-pub type Action = stop | hang | approve | call_off | restart
+pub type Action = stop | hang | approve | call_off | tell | restart
 
 table may(role: Role, action: Action) -> Bool {
-  _           | :stop                 => true
-  :technician | :hang                 => true
-  :supervisor | :approve or :call_off => true
-  :operator   | :restart              => true
-  _           | _                     => false
+  _           | :stop                          => true
+  :technician | :hang                          => true
+  :supervisor | :approve or :call_off or :tell => true
+  :operator   | :restart                       => true
+  _           | _                              => false
 }
 
 // Call this inside the change, so that it sees a revocation that has just been saved.

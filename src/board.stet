@@ -319,6 +319,29 @@ pub fn acknowledge(edit state: State, by: Str, now: Moment, key: LockKey) {
   close_notice(edit state, key, :acknowledged(now))
 }
 
+// Records how a supervisor has told an owner who is revoked, and so can't acknowledge.
+pub fn tell(edit state: State, by: Str, now: Moment, key: LockKey, note: Reason) {
+  // A supervisor can always close a revoked owner's open notice, and no other.
+  claim succeeds
+    == (is_a(old state, by, :supervisor)
+      and owner_to_tell(old state, key) is some(owner)
+      and (old state).people.row(owner) is some(person)
+      and person.is_revoked)
+  claim if succeeds { state.notices.row(key) == some(:told(by, note, now)) }
+
+  // It touches nothing but that notice.
+  claim state.notices.differs_only_at((old state).notices, key)
+  claim identical(state, State { ..old state, notices: state.notices })
+
+  access.permit(state, by, :tell)
+  record = find_overridden(state, key)
+  if state.people.get(record.lock.owner)?.is_revoked != some(true) {
+    fail error.conflict("The lock's owner has to acknowledge this.", code: "owner_enrolled")
+  }
+
+  close_notice(edit state, key, :told(by, note, now))
+}
+
 pub type Restart = granted | locks_remain(List<(LockKey, Lock)>)
 
 pub fn restart(edit state: State, by: Str, now: Moment, turbine_id: Str) -> Restart {

@@ -5,7 +5,7 @@ import server/request_search
 import server/scenarios { Reply, fill_in_path, power_loss, served_routes, start }
 import ./scenes {
   add_stopped_turbine, admin, enrolled, hung, owners, try_approve, try_enroll, try_hang,
-  try_restart, with_server,
+  try_restart, with_server, revoke_token, try_acknowledge, try_tell,
 }
 
 with scenarios
@@ -105,6 +105,7 @@ fn repeat_every_write(sends_key: Bool) -> List<Int> {
     `{"id":"t3","sources":["electrical"]}`,
     `{"source":"yaw"}`,
     `{"reason":"Ann went home"}`,
+    `{"note":"Told Ann at the gate"}`,
   ]
 
   var statuses = List<Int>()
@@ -146,6 +147,12 @@ fn set_up_crew(name: Str) -> Customer {
   _ = technician.delete(hung(technician, turbine, "yaw"))
   overridden = hung(technician, turbine, "hydraulic")
   for supervisor in [first, second] { _ = try_approve(supervisor, overridden) }
+  _ = try_acknowledge(technician, overridden)
+  leaver = enrolled("{name} leaver", "technician")
+  left_behind = hung(leaver, turbine, "hydraulic")
+  revoke_token(leaver)
+  for supervisor in [first, second] { _ = try_approve(supervisor, left_behind) }
+  _ = try_tell(first, left_behind)
   _ = try_restart(operator, turbine)
   _ = technician.post("/turbines/{turbine}/stop", "")
   _ = try_approve(first, hung(technician, turbine, "electrical"))
@@ -160,6 +167,8 @@ fn set_up_crew(name: Str) -> Customer {
     refused: [
       (technician, overriding),
       (technician, restarting),
+      (technician, "POST {locks}/:id/told"),
+      (first, "POST {locks}/:id/acknowledge"),
       (first, "POST {locks}"),
       (first, "DELETE {locks}/:id"),
       (first, restarting),

@@ -1,14 +1,16 @@
 // The routes for the notices that tell a technician that their lock was overridden.
+import json { Json }
 import server/http { Request, Response, SignedIn }
 import server/verbs { Verbs }
 import ./board
 import ./paging { Page, Wanted }
-import ./state { database, write_board }
+import ./state { database, write_board, NewReason }
 import ./views { ReleasedView }
 
 pub fn add_routes(edit router: http.Router<Text>) {
   router.read("GET /notices", list)
   router.write("POST /turbines/:turbine/locks/:id/acknowledge", acknowledge)
+  router.write("POST /turbines/:turbine/locks/:id/told", tell)
 }
 
 // The whole site's open notices, oldest override first.
@@ -26,6 +28,16 @@ fn acknowledge(caller: SignedIn<Text>, request: Request, turbine: Str, id: Str) 
   write_board(request, caller, (state, tx) => {
     tx.allow_when_full()
     board.acknowledge(edit state, tx.user_id, tx.now, key)
+    http.json_of(200, views.notice(state, key))
+  })
+}
+
+data Told is Json { note: NewReason }
+
+fn tell(caller: SignedIn<Text>, request: Request, turbine: Str, id: Str, told: Told) -> Response {
+  key = (Text(turbine), Text(id))
+  write_board(request, caller, (state, tx) => {
+    board.tell(edit state, tx.user_id, tx.now, key, told.note)
     http.json_of(200, views.notice(state, key))
   })
 }

@@ -1,9 +1,9 @@
 import json
 import tasks
-import server/scenarios { TestClient, kill, main_host, move_clock, start, wait }
+import server/scenarios { TestClient, kill, main_host, move_clock, set_disk_fault, start, wait }
 import ./scenes {
   add_stopped_turbine, admin, enrolled, hung, is_refusal, record_paths, try_acknowledge,
-  try_approve, try_hang, with_server,
+  try_approve, try_hang, revoke_token, try_tell, with_server,
 }
 
 with scenarios
@@ -144,13 +144,96 @@ test "closing notices between pages makes no other one repeat or go missing" {
   })
 }
 
-test "on a full disk, an acknowledgement works for as long as a lock does, whatever the reasons" {
+// The journal has some space allocated ahead, so this also saves approvals until that's used up.
+fn Site.fill_disk(self) {
+  lock = hung(@bo, "t8", "hydraulic")
+  main_host().edit_disk(disk => { disk.free_bytes = 0 })
+  while try_approve(@sue, lock).status() == 202 { _ = @sue.delete("{lock}/override") }
+  expect try_approve(@sue, lock).status() == 507
+}
+
+test "on a full disk an acknowledgement works, whatever the reasons, and leaves room for locks" {
   set_time_limit(5m)
   with_site(site => {
     locks = fifty_locks(site.ann, "t1")
     for lock in locks { site.override(lock, "𠮷".repeat(2_000)) }
-    main_host().edit_disk(disk => { disk.free_bytes = 0 })
+    site.fill_disk()
     for lock in locks[1..] { expect try_acknowledge(site.ann, lock).status() == 200 }
     expect try_hang(site.bo, "t7", "electrical").status() == 201
+
+    revoke_token(site.ann)
+    expect try_tell(site.sue, locks[0]).status() == 507
+  })
+}
+
+test "a supervisor closes a notice only once its owner is revoked, and refusals come in order" {
+  with_site(site => {
+    (open, closed) = (hung(site.ann, "t7", "electrical"), hung(site.ann, "t7", "hydraulic"))
+    (hanging, removed) = (hung(site.ann, "t8", "electrical"), hung(site.ann, "t8", "hydraulic"))
+    unknown = open.replace("/t7/", "/t8/")
+    expect site.ann.delete(removed).status() == 200
+    for lock in [open, closed] { site.override(lock) }
+    expect try_acknowledge(site.ann, closed).status() == 200
+
+    for other in [site.ann, site.olga, admin()] {
+      for lock in [unknown, hanging, open, closed] {
+        expect is_refusal(try_tell(other, lock), 403, "wrong_role")
+      }
+    }
+
+    expect try_tell(site.sue, unknown).status() == 404
+    for lock in [hanging, removed] {
+      expect is_refusal(try_tell(site.sue, lock), 409, "no_notice")
+    }
+
+    for lock in [open, closed] {
+      expect is_refusal(try_tell(site.sue, lock), 409, "owner_enrolled")
+    }
+
+    revoke_token(site.ann)
+    expect try_acknowledge(site.ann, open).status() == 401
+    expect is_refusal(try_tell(site.sue, closed), 409, "notice_closed")
+    expect site.sue.post("{open}/told", "\{}").status() == 400
+    for note in ["", " ", "...", "\u{3164}", "a".repeat(2_001)] {
+      expect try_tell(site.sue, open, note).status() == 400
+    }
+
+    told = try_tell(site.sue, open, "𠮷".repeat(2_000))
+    expect told.text_at("notice.status") == "closed" and told.text_at("notice.by.name") == "Sue"
+    expect told.text_at("notice.note") == "𠮷".repeat(2_000) and open_on_site().is_empty()
+  })
+}
+
+test "of two supervisors who close a notice together, one succeeds, and their note is kept" {
+  with_site(site => {
+    lock = hung(site.ann, "t7", "electrical")
+    site.override(lock)
+    revoke_token(site.ann)
+    both = [site.sue, site.sam]
+    replies = simulate(only: [], () => {
+      tasks.map_index(2, at => try_tell(both[at], lock, "Told by {both[at].name}"))
+    })
+
+    record = site.olga.get("/turbines/t7/history").json_at("items.0")
+    expect replies.any(reply => reply.status() == 200 and reply.body == record)
+    expect replies.any(reply => is_refusal(reply, 409, "notice_closed"))
+  })
+}
+
+// Ann signs in before her revocation is on disk, so only the checks inside the change can stop her.
+test "an acknowledgement that waits behind its owner's revocation leaves the notice open" {
+  with_site(site => {
+    lock = hung(site.ann, "t7", "electrical")
+    site.override(lock)
+    set_disk_fault(:slow(2s))
+    (_, late) = tasks.all(
+      () => revoke_token(site.ann),
+      () => {
+        wait(1s)
+        try_acknowledge(site.ann, lock)
+      },
+    )
+
+    expect is_refusal(late, 401, "revoked") and open_on_site() == [lock]
   })
 }

@@ -16,6 +16,7 @@ pub type Ask =
   | approve(LockKey, Reason)
   | call_off(LockKey)
   | acknowledge(LockKey)
+  | tell(LockKey, Reason)
   | restart(Text)
 
 type Outcome =
@@ -36,6 +37,7 @@ fn answer(edit state: State, by: Str, now: Moment, ask: Ask) -> Outcome {
     :approve(key, reason) => _ = board.approve(edit state, by, now, key, reason)
     :call_off(key) => board.call_off(edit state, by, key)
     :acknowledge(key) => board.acknowledge(edit state, by, now, key)
+    :tell(key, note) => board.tell(edit state, by, now, key, note)
     :restart(id) => _ = board.restart(edit state, by, now, id)
   }
 

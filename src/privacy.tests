@@ -14,6 +14,7 @@ const bodies: List<Text> = [
   `{"id":"t1","sources":["electrical"]}`,
   `{"source":"electrical"}`,
   `{"reason":"Ann went home"}`,
+  `{"note":"Told Ann at the gate"}`,
 ]
 
 test "no route shows or logs a token or its hash, after the reply that hands it out" {

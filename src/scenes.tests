@@ -61,6 +61,10 @@ pub fn try_acknowledge(client: TestClient, lock: Str) -> Reply {
   client.post("{lock}/acknowledge", "")
 }
 
+pub fn try_tell(client: TestClient, lock: Str, note: Str = "Told them at the gate") -> Reply {
+  client.post("{lock}/told", json.object().put("note", note).finish())
+}
+
 pub fn try_restart(client: TestClient, turbine: Str) -> Reply {
   client.post("/turbines/{turbine}/restart", "")
 }

@@ -116,7 +116,10 @@ pub ReleasedIndexes is store.Indexes<LockKey, Released> {
 
 // Whether the owner of an overridden lock knows of it. `position` counts the notices before this
 // one, which keeps them in order whatever the clock does.
-pub type Notice = open(owner: Text, position: Int) | acknowledged(at: Moment)
+pub type Notice =
+  | open(owner: Text, position: Int)
+  | acknowledged(at: Moment)
+  | told(supervisor: Text, note: Reason, at: Moment)
 
 // These have only the open notices, so that finding them gets no slower as the history grows.
 pub data NoticeIndexes { open: store.Index<Int>, open_by_owner: store.Index<(Text, Int)> }
@@ -401,7 +404,10 @@ pub State is saved_state.Stored {
       else => true
     })
 
-    kept_rightly_closed = tx.keeps_rule("a notice is closed only by its owner", rightly_closed)
+    kept_rightly_closed = tx.keeps_rule(
+      "a notice is closed only by its owner, or by a supervisor once they're revoked",
+      rightly_closed,
+    )
     proved require kept_rightly_closed
 
     // The first of these proves what `only_unlocked` and `only_while_stopped` guard. Only tests
@@ -441,5 +447,9 @@ fn may_close(before: State, tx: Tx, owner: Str, closed: Notice) -> Bool {
   match closed {
     :open(_, _) => false
     :acknowledged(at) => owner == tx.user_id and before.role_of(owner) is not none and at == tx.now
+    :told(supervisor, _, at) => supervisor == tx.user_id
+      and before.role_of(supervisor) == some(:supervisor)
+      and before.people.get(owner)?.is_revoked == some(true)
+      and at == tx.now
   }
 }

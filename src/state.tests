@@ -338,12 +338,16 @@ fn notified_board(notice: Notice) -> State {
 const anns_notice = Notice.open("ann", 0)
 const acknowledged = Notice.acknowledged(Moment.epoch())
 
+fn told_by(supervisor: Str) -> Notice { :told(supervisor, "at the gate", Moment.epoch()) }
+
 test "a notice can be closed once, but not otherwise changed" {
   rule = "a notice can be closed once, but not otherwise changed"
   changes: List<(Notice, Notice)> = [
     (anns_notice, :open("bo", 0)),
     (anns_notice, :open("ann", 1)),
     (acknowledged, anns_notice),
+    (acknowledged, told_by("sue")),
+    (:told("sue", "by phone", Moment.epoch()), told_by("sue")),
     (:acknowledged(Moment.epoch() - 1h), acknowledged),
   ]
 
@@ -353,7 +357,7 @@ test "a notice can be closed once, but not otherwise changed" {
   }
 }
 
-const closing_rule = "a notice is closed only by its owner"
+const closing_rule = "a notice is closed only by its owner, or by a supervisor once they're revoked"
 
 // Returns the rule that `by` breaks by closing Ann's notice like this.
 fn broken_by_closing(by: Str, closed: Notice, revoked: [Str] = []) -> Text {
@@ -368,5 +372,18 @@ test "only its owner acknowledges a notice, while they're enrolled, and at its o
   expect broken_by_closing("ann", :acknowledged(Moment.epoch() - 1ms)) == closing_rule
   for by in ["bo", "sue", "olga", "admin", ""] {
     expect broken_by_closing(by, acknowledged) == closing_rule
+  }
+}
+
+test "only a supervisor tells an owner who is revoked, in their own name and at its own time" {
+  expect broken_by_closing("sue", told_by("sue"), revoked: ["ann"]) == ""
+  expect broken_by_closing("sue", told_by("sue")) == closing_rule
+  expect broken_by_closing("sue", told_by("sue"), revoked: ["ann", "sue"]) == closing_rule
+  for forged in [told_by("sam"), acknowledged, :told("sue", "soon", Moment.epoch() + 1ms)] {
+    expect broken_by_closing("sue", forged, revoked: ["ann"]) == closing_rule
+  }
+
+  for by in ["ann", "bo", "olga", "admin", ""] {
+    expect broken_by_closing(by, told_by(by), revoked: ["ann"]) == closing_rule
   }
 }

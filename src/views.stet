@@ -105,7 +105,7 @@ pub fn hanging_locks(state: State, rows: [(LockKey, Lock)]) -> List<LockView> {
 
 pub type How = removed | overridden
 
-pub data ClosingView { by: Who, at: Moment }
+pub data ClosingView { by: Who, at: Moment, note: Text? = none }
 pub type NoticeView = open | closed(ClosingView)
 pub NoticeView is Json { tag = :member("status") }
 
@@ -113,15 +113,24 @@ fn notice_status(state: State, key: LockKey, owner: Str) -> NoticeView {
   match state.notices.get(key) {
     none | some(:open(_, _)) => :open
     some(:acknowledged(at)) => :closed(ClosingView { by: who(state, owner), at })
+    some(:told(supervisor, note, at)) =>
+      :closed(ClosingView { by: who(state, supervisor), at, note: Text(note) })
   }
 }
 
-// Whether `view` says that the notice is open, or else who closed it and when.
+// Whether `view` says that the notice is open, or else who closed it, when and with what note.
 spec fn shows_notice(state: State, view: NoticeView, key: LockKey, owner: Str) -> Bool {
   match state.notices.row(key) {
     none | some(:open(_, _)) => view is :open
-    some(:acknowledged(at)) =>
-      view is :closed(shown) and is_named(state, owner, shown.by) and shown.at == at
+    some(:acknowledged(at)) => view is :closed(shown)
+      and is_named(state, owner, shown.by)
+      and shown.at == at
+      and shown.note is none
+    some(:told(supervisor, note, at)) => view is :closed(shown)
+      and is_named(state, supervisor, shown.by)
+      and shown.at == at
+      and shown.note is some(text)
+      and text == note
   }
 }
 
