@@ -46,7 +46,7 @@ Every route but `GET /healthz` needs a bearer token. A person is a `technician`,
 | `POST /turbines/:turbine/sources` `{source}` | administrator | Adds an energy source |
 | `GET /turbines`, `GET /turbines/:turbine` | anyone | Lists turbines in pages, or shows one |
 | `POST /turbines/:turbine/stop` | any person | Records that it has stopped, so that it can take locks |
-| `POST /turbines/:turbine/locks` `{source}` | technician | Hangs a lock (201), unless it's running (409 `turbine_running`) |
+| `POST /turbines/:turbine/locks` `{source}` | technician | Hangs a lock (201), unless they have an open notice (409 `notice_open`, with `open_notices` and `notices`) or it's running (409 `turbine_running`) |
 | `GET /turbines/:turbine/locks` | anyone | Lists all of its locks, each with any `pending_override` |
 | `DELETE /turbines/:turbine/locks/:id` | its owner | Removes the lock |
 | `POST /turbines/:turbine/locks/:id/override` `{reason}` | supervisor | The first approval gets 202. A different supervisor's, within 30 minutes, takes the lock off (200) |

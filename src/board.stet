@@ -29,6 +29,12 @@ spec fn has_own_lock(state: State, person_id: Str, turbine_id: Str, source: Labe
   }
 }
 
+pub spec fn has_open_notice(state: State, person_id: Str) -> Bool {
+  any key: LockKey {
+    state.notices.row(key) is some(:open(owner, _)) and owner == person_id
+  }
+}
+
 pub fn find_turbine(state: State, turbine_id: Str) -> Turbine {
   state.turbines.get(turbine_id) else fail error.not_found("There's no such turbine.")
 }
@@ -75,6 +81,8 @@ pub fn locks_of(state: State, person_id: Str) -> List<(LockKey, Lock)> {
 }
 
 pub fn count_open_notices(state: State, person_id: Str) -> Int {
+  claim (result > 0) == has_open_notice(state, person_id)
+
   state.notices.all_by(it => it.open_by_owner).under(person_id).count()
 }
 
@@ -83,25 +91,34 @@ pub fn first_open_notices(state: State, person_id: Str) -> List<LockKey> {
   state.notices.all_by(it => it.open_by_owner).under(person_id).limit(200).keys()
 }
 
-pub fn hang(edit state: State, by: Str, now: Moment, key: LockKey, source: Label) -> Lock {
-  // A technician's lock on a source of a stopped turbine is accepted, unless theirs is already
-  // there or the turbine has 1,000. No other lock is.
-  claim succeeds
-    == (is_a(old state, by, :technician)
+pub type Hanging = hung(Lock) | notice_open
+
+pub fn hang(edit state: State, by: Str, now: Moment, key: LockKey, source: Label) -> Hanging {
+  spec may_ask = is_a(old state, by, :technician)
+    and (old state).turbines.row(key.0) is some(found)
+    and found.sources.has(source)
+
+  // A technician's lock on a source of a stopped turbine is accepted, unless they have an open
+  // notice, theirs is already there or the turbine has 1,000. No other lock is.
+  claim (succeeds and result is :hung(_))
+    == (may_ask
+      and not has_open_notice(old state, by)
       and is_stopped(old state, key.0)
-      and (old state).turbines.row(key.0) is some(found)
-      and found.sources.has(source)
       and not has_own_lock(old state, by, key.0, source)
       and (old state).locks.count_under(key.0) < 1_000)
 
+  // They hear of an open notice even if the turbine is running, and that refusal changes nothing.
+  claim (succeeds and result is :notice_open) == (may_ask and has_open_notice(old state, by))
+  claim if succeeds and result is :notice_open { identical(state, old state) }
+
   // A technician who is told that their lock is hung has it on a stopped turbine.
-  claim if succeeds {
+  claim if succeeds and result is :hung(_) {
     is_stopped(state, key.0)
       and state.locks.row(key) == some(Lock { owner: by, source, hung_at: now, approval: none })
   }
 
   // What's returned for the reply is what was saved.
-  claim if succeeds { state.locks.row(key) == some(result) }
+  claim if succeeds and result is :hung(shown) { state.locks.row(key) == some(shown) }
 
   // It touches nothing but the new lock.
   claim state.locks.differs_only_at((old state).locks, key)
@@ -113,6 +130,7 @@ pub fn hang(edit state: State, by: Str, now: Moment, key: LockKey, source: Label
     fail error.bad_request("The turbine has no such source.", code: "unknown_source")
   }
 
+  if count_open_notices(state, by) > 0 { return :notice_open }
   if turbine.status is :running {
     fail error.conflict("The turbine is running. Your lock is NOT hung.", code: "turbine_running")
   }
@@ -133,7 +151,7 @@ pub fn hang(edit state: State, by: Str, now: Moment, key: LockKey, source: Label
 
   lock = Lock { owner: by, source, hung_at: now }
   state.locks.insert(key, lock)
-  lock
+  :hung(lock)
 }
 
 fn find_lock(state: State, key: LockKey) -> Lock {

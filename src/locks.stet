@@ -61,6 +61,19 @@ fn list_own(caller: SignedIn<Text>, request: Request) -> OwnLocks {
 
 data NewLock is Json { source: Label }
 
+// This is the server's usual error, with the notices added.
+data Refusal is Json { error: Text, message: Text, open_notices: Int, notices: List<ReleasedView> }
+
+fn notice_refusal(state: State, person_id: Str) -> Refusal {
+  notices = views.first_open_notices(state, person_id)
+  oldest = notices[0].lock
+  message =
+    "Your lock on {oldest.turbine} {oldest.source} was overridden, and no longer protects you. "
+      + "Acknowledge each open notice first. Your new lock is NOT hung."
+  open_notices = board.count_open_notices(state, person_id)
+  Refusal { error: "notice_open", message, open_notices, notices }
+}
+
 // Each lock ends up in the history for good, and a full store takes nobody's lock. This is far more
 // than a person hangs, and holds a runaway client to about a megabyte a day.
 const locks_per_technician = rate.Rate { name: "locks", n: 10_000, per: 24h, burst: 10_000 }
@@ -74,14 +87,21 @@ fn hang(caller: SignedIn<Text>, request: Request, turbine: Str, new: NewLock) ->
   response = write_board(request, caller, (state, tx) => {
     tx.allow_when_full()
     key = (Text(turbine), tx.new_id())
-    lock = board.hang(edit state, tx.user_id, tx.now, key, new.source)
-    http.json_of(201, views.hanging_lock(state, key, lock))
+    match board.hang(edit state, tx.user_id, tx.now, key, new.source) {
+      :hung(lock) => http.json_of(201, views.hanging_lock(state, key, lock))
+      :notice_open => http.json(409, json.encode(notice_refusal(state, tx.user_id)))
+    }
   }) catch refusal {
     rate.refund(locks_per_technician, take receipt)
     fail refusal
   }
 
-  rate.commit(take receipt)
+  if response.status == 201 {
+    rate.commit(take receipt)
+  } else {
+    rate.refund(locks_per_technician, take receipt)
+  }
+
   response
 }
 

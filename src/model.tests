@@ -148,6 +148,11 @@ fn Model.position(self, back: Recent) -> Int { max(@locks.size - 1 - back, 0) }
 fn Model.hang(edit self, by: Technician, place: Place, source: Source) {
   reply = try_hang(@client(by.name), place.name, source.name)
   owner = @member(by.name).who
+  if @locks.any(lock => lock.owner == owner and not lock.overridden_by.is_empty()) {
+    expect is_refusal(reply, 409, "notice_open")
+    return
+  }
+
   is_repeat = @locks.any(
     lock => lock.is_on and (lock.owner, lock.place, lock.source) == (owner, place, source)
   )

@@ -1,6 +1,8 @@
 import json
 import tasks
-import server/scenarios { TestClient, kill, main_host, move_clock, set_disk_fault, start, wait }
+import server/scenarios {
+  TestClient, checkpoint, kill, main_host, move_clock, power_loss, set_disk_fault, start, wait,
+}
 import ./scenes {
   add_stopped_turbine, admin, enrolled, hung, is_refusal, record_paths, try_acknowledge,
   try_approve, try_hang, revoke_token, try_tell, with_server,
@@ -96,6 +98,10 @@ test "my list counts all of my open notices, and shows the first 200" {
     mine = site.ann.get("/me/locks")
     expect mine.int_at("open_notices") == 201 and mine.int_at("locks.size") == 49
     expect record_paths(mine, "notices") == locks[..200]
+
+    refused = try_hang(site.ann, "t7", "electrical")
+    expect refused.int_at("open_notices") == 201
+    expect refused.json_at("notices") == mine.json_at("notices")
   })
 }
 
@@ -235,5 +241,72 @@ test "an acknowledgement that waits behind its owner's revocation leaves the not
     )
 
     expect is_refusal(late, 401, "revoked") and open_on_site() == [lock]
+  })
+}
+
+test "a lock that's refused for a notice isn't logged as saved, or counted toward the limit" {
+  set_time_limit(5m)
+  with_site(site => {
+    lock = hung(site.ann, "t7", "electrical")
+    site.override(lock)
+    since = checkpoint()
+    expect is_refusal(try_hang(site.ann, "t7", "electrical"), 409, "notice_open")
+    expect not since.was_logged("saved:")
+
+    for _ in 0..10_050 {
+      expect try_hang(site.ann, "t7", "electrical").status() == 409
+    }
+
+    expect try_acknowledge(site.ann, lock).status() == 200
+    expect try_hang(site.ann, "t7", "electrical").status() == 201
+  })
+}
+
+test "when an override and its owner's next lock arrive together, no lock is hung after it" {
+  with_site(site => {
+    lock = hung(site.ann, "t7", "electrical")
+    expect try_approve(site.sue, lock).status() == 202
+    (overridden, next) = simulate(only: [], () => {
+      tasks.all(() => try_approve(site.sam, lock), () => try_hang(site.ann, "t7", "electrical"))
+    })
+
+    // Before the override her first lock is still there, and after it there's a notice.
+    expect overridden.status() == 200
+    expect is_refusal(next, 409, "already_locked") or is_refusal(next, 409, "notice_open")
+  })
+}
+
+test "whatever fails, an overridden lock has a notice that holds up its owner" {
+  set_time_limit(5m)
+  with_site(site => {
+    lock = hung(site.ann, "t7", "electrical")
+    expect try_approve(site.sue, lock).status() == 202
+    overridden = simulate(() => try_approve(site.sam, lock))
+
+    power_loss()
+    start([])
+    is_off = site.ann.get("/me/locks").int_at("locks.size") == 0
+    if overridden.end is :status(200) { expect is_off }
+    expect open_for(site.ann).has(lock) == is_off
+    expect try_hang(site.ann, "t8", "electrical").status() == if is_off { 409 } else { 201 }
+  })
+}
+
+test "whatever fails, a new lock is hung only once the acknowledgement is saved" {
+  set_time_limit(5m)
+  with_site(site => {
+    lock = hung(site.ann, "t7", "electrical")
+    site.override(lock)
+    (acknowledged, next) = simulate(() => {
+      tasks.all(() => try_acknowledge(site.ann, lock), () => try_hang(site.ann, "t8", "electrical"))
+    })
+
+    power_loss()
+    start([])
+    mine = site.ann.get("/me/locks")
+    (has_lock, is_open) = (mine.int_at("locks.size") == 1, mine.int_at("open_notices") == 1)
+    expect not (has_lock and is_open)
+    if acknowledged.end is :status(200) { expect not is_open }
+    if next.end is :status(201) { expect has_lock }
   })
 }

@@ -5,7 +5,7 @@ import server/scenarios {
 }
 import ./scenes {
   add_stopped_turbine, add_turbine, admin, enrolled, hung, is_refusal, owners, revoke_token,
-  try_approve, try_enroll, try_hang, try_restart, with_server,
+  try_acknowledge, try_approve, try_enroll, try_hang, try_restart, with_server,
 }
 
 with scenarios
@@ -109,6 +109,7 @@ test "no approval carries over to a lock that's hung later in the same place" {
     gone = if is_overridden { try_approve(site.sam, site.lock) } else { site.ann.delete(site.lock) }
     expect gone.status() == 200
 
+    if is_overridden { expect try_acknowledge(site.ann, site.lock).status() == 200 }
     later = hung(site.ann, "t1", "electrical")
     code = if is_overridden { "lock_overridden" } else { "lock_removed" }
     expect is_refusal(try_approve(site.sam, site.lock), 409, code)
@@ -215,11 +216,14 @@ test "a revoked supervisor's approval lapses, so enrolling again doesn't make th
 test "a technician who retries after an override isn't told that their lock is still hung" {
   with_anns_lock(site => {
     ann = site.ann.with_header("idempotency-key", "the-same-key")
-    for lock in [site.lock, hung(ann, "t1", "hydraulic")] {
+    locks = [site.lock, hung(ann, "t1", "hydraulic")]
+    for lock in locks {
       for supervisor in [site.sue, site.sam] { _ = try_approve(supervisor, lock) }
     }
 
     expect try_restart(site.olga, "t1").status() == 200
+    expect is_refusal(try_hang(ann, "t1", "hydraulic"), 409, "notice_open")
+    for lock in locks { expect try_acknowledge(ann, lock).status() == 200 }
     expect is_refusal(try_hang(ann, "t1", "hydraulic"), 409, "turbine_running")
   })
 }

@@ -184,9 +184,37 @@ spec fn State.has_no_stray_lock(self) -> Bool {
   }
 }
 
+// Every override has a notice, which is its owner's while it's open, and which a supervisor has
+// closed only if the owner is revoked. Every change is proved to keep this true as well. Data from
+// before there were notices is brought up to it by src/upgrade.stet.
+spec fn State.has_every_notice(self) -> Bool {
+  every key: LockKey {
+    if @released.row(key) is some(record) and record.how is :overridden(_, _) {
+      match @notices.row(key) {
+        none => false
+        some(:open(owner, _)) => owner == record.lock.owner
+        some(:acknowledged(_)) => true
+        some(:told(_, _, _)) => @people.row(record.lock.owner)?.is_revoked == some(true)
+      }
+    }
+  }
+}
+
+// Whether the person has themselves acknowledged each override of a lock of theirs.
+spec fn State.knows_of_every_override(self, person_id: Str) -> Bool {
+  every key: LockKey {
+    if @released.row(key) is some(record)
+        and record.how is :overridden(_, _)
+        and record.lock.owner == person_id {
+      @notices.row(key) is some(:acknowledged(_))
+    }
+  }
+}
+
 pub proof fn new_board_is_safe() {
   claim State {}.is_safe()
   claim State {}.has_no_stray_lock()
+  claim State {}.has_every_notice()
 }
 
 pub const database = saved_state.Database<State>.new()
@@ -410,11 +438,29 @@ pub State is saved_state.Stored {
     )
     proved require kept_rightly_closed
 
+    owner_knows = locks.all_changes(before.locks, (_, was, now) => match (was, now) {
+      (none, some(lock)) => notices.all_by(it => it.open_by_owner).under(lock.owner).count() == 0
+      else => true
+    })
+
+    kept_owner_knows = tx.keeps_rule("nobody with an open notice hangs a lock", owner_knows)
+    proved require kept_owner_knows
+
     // The first of these proves what `only_unlocked` and `only_while_stopped` guard. Only tests
     // skip the proofs.
     if not tx.skips_proof {
       proved require if before.is_safe() { after.is_safe() }
       proved require if before.has_no_stray_lock() { after.has_no_stray_lock() }
+      proved require if before.has_every_notice() { after.has_every_notice() }
+
+      // Nobody hangs a lock while they may believe that an overridden one still protects them.
+      proved require every key: LockKey {
+        if before.has_every_notice()
+            and before.locks.row(key) is none
+            and after.locks.row(key) is some(lock) {
+          before.knows_of_every_override(lock.owner)
+        }
+      }
     }
   }
 }

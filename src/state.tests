@@ -387,3 +387,12 @@ test "only a supervisor tells an owner who is revoked, in their own name and at 
     expect broken_by_closing(by, told_by(by), revoked: ["ann"]) == closing_rule
   }
 }
+
+test "nobody with an open notice hangs a lock" {
+  key: LockKey = ("t1", "lock-2")
+  (open, closed) = (notified_board(anns_notice), notified_board(acknowledged))
+  expect broken_by("ann", open, state => state.locks.insert(key, lock_of("ann")))
+    == "nobody with an open notice hangs a lock"
+  expect broken_by("bo", open, state => state.locks.insert(key, lock_of("bo"))) == ""
+  expect broken_by("ann", closed, state => state.locks.insert(key, lock_of("ann"))) == ""
+}
