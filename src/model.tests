@@ -1,10 +1,10 @@
 // Compares the server with a plain model, which is written from SPEC.md and NOTES.md and calls none
 // of the server's code. It keeps everyone ever enrolled, every lock ever hung, and a list of the
-// approvals of each.
+// approvals of each, and a notice for every override.
 import server/scenarios { Reply, TestClient, kill, move_clock, power_loss, start, wait }
 import ./scenes {
   add_stopped_turbine, enrolled, is_refusal, revoke_token, try_approve, try_hang, try_restart,
-  with_server,
+  try_acknowledge, try_tell, with_server,
 }
 
 with scenarios
@@ -24,6 +24,9 @@ type Step =
   | remove(Technician, Recent)
   | approve(Supervisor, Recent)
   | call_off(Supervisor, Recent)
+  | acknowledge(Technician, Recent)
+  | tell(Supervisor, Recent)
+  | override(Recent)  // both approvals, since generated steps seldom make a pair
   | stop(Place)
   | restart(Place)
   | revoke_technician(Technician)
@@ -36,9 +39,17 @@ data Who { id: Text, name: Text }
 data Member { who: Who, client: TestClient }
 data Approval { supervisor: Who, reason: Text }
 
+type Notice = open | closed(by: Who, note: Text?)
+
 // What a reply says of a lock. It has the open approval while it hangs, and in the history the two
-// that took it off, if any did.
-data Listed { id: Text, owner: Who, source: Text, approvals: List<Approval> }
+// that took it off and their notice, if any did.
+data Listed {
+  id: Text,
+  owner: Who,
+  source: Text,
+  approvals: List<Approval>,
+  notice: Notice? = none,
+}
 
 fn who_at(reply: Reply, path: Str) -> Who {
   Who { id: reply.text_at("{path}.id"), name: reply.text_at("{path}.name") }
@@ -68,13 +79,27 @@ fn locks_in(reply: Reply) -> List<Listed> {
   })
 }
 
-fn history_in(reply: Reply) -> List<Listed> {
-  List.filled_by(reply.int_at("items.size"), at => {
-    path = "items.{at}"
+fn notice_at(reply: Reply, record: Str) -> Notice? {
+  if not reply.json_at(record).contains(`"notice"`) { return none }
+  path = "{record}.notice"
+  if reply.json_at(path) == `{"status":"open"}` { return :open }
+  expect reply.text_at("{path}.status") == "closed"
+  note = if reply.json_at(path).contains(`"note"`) {
+    some(reply.text_at("{path}.note"))
+  } else {
+    none
+  }
+
+  :closed(who_at(reply, "{path}.by"), note)
+}
+
+fn records_in(reply: Reply, list: Str) -> List<Listed> {
+  List.filled_by(reply.int_at("{list}.size"), at => {
+    path = "{list}.{at}"
     count = reply.int_at("{path}.approvals.size")
     expect reply.text_at("{path}.how") == if count == 0 { "removed" } else { "overridden" }
     approvals = List.filled_by(count, n => approval_at(reply, "{path}.approvals.{n}"))
-    lock_at(reply, "{path}.lock", approvals)
+    Listed { ..lock_at(reply, "{path}.lock", approvals), notice: notice_at(reply, path) }
   })
 }
 
@@ -86,12 +111,13 @@ data ModelLock {
   is_on: Bool = true,
   approvals: List<(Approval, Int)> = [],  // each with the minute that it was given
   overridden_by: List<Approval> = [],
+  notice: Notice? = none,
 }
 
 fn ModelLock.path(self) -> Text { "/turbines/{@place.name}/locks/{@id}" }
 
 fn ModelLock.listed(self, approvals: [Approval]) -> Listed {
-  Listed { id: @id, owner: @owner, source: @source.name, approvals }
+  Listed { id: @id, owner: @owner, source: @source.name, approvals, notice: @notice }
 }
 
 type Model {
@@ -99,6 +125,7 @@ type Model {
   crew: Map<Text, Member> = Map(),
   revoked: List<Member> = [],
   locks: List<ModelLock> = [],
+  overrides: List<Int> = [],  // positions in `locks`, in the order that they were overridden
   running: List<Place> = [],
   minute: Int = 0,
   reasons_given: Int = 0,
@@ -143,13 +170,29 @@ fn Model.history_of(self, place: Place) -> List<Listed> {
     .map(lock => lock.listed(lock.overridden_by))
 }
 
+fn Model.open_notices(self) -> List<Listed> {
+  @overrides
+    .map(at => @locks[at].listed(@locks[at].overridden_by))
+    .filter(record => record.notice is some(:open))
+}
+
+fn Model.notices_of(self, owner: Who) -> List<Listed> {
+  @open_notices().filter(record => record.owner == owner)
+}
+
+fn Model.compare_notices(self, reply: Reply, owner: Who) {
+  expect reply.int_at("open_notices") == @notices_of(owner).size
+  expect records_in(reply, "notices") == @notices_of(owner)
+}
+
 fn Model.position(self, back: Recent) -> Int { max(@locks.size - 1 - back, 0) }
 
 fn Model.hang(edit self, by: Technician, place: Place, source: Source) {
   reply = try_hang(@client(by.name), place.name, source.name)
   owner = @member(by.name).who
-  if @locks.any(lock => lock.owner == owner and not lock.overridden_by.is_empty()) {
+  if not @notices_of(owner).is_empty() {
     expect is_refusal(reply, 409, "notice_open")
+    @compare_notices(reply, owner)
     return
   }
 
@@ -186,6 +229,8 @@ fn Model.approve(edit self, by: Supervisor, at: Int) {
   if not agreed.is_empty() {
     @locks[at].is_on = false
     @locks[at].overridden_by = agreed + [approval]
+    @locks[at].notice = :open
+    @overrides.push(at)
   }
 
   expect status == if @locks[at].is_on { 202 } else { 200 }
@@ -195,6 +240,38 @@ fn Model.call_off(edit self, by: Supervisor, at: Int) {
   status = @client(by.name).delete("{@locks[at].path()}/override").status()
   expect status == if @locks[at].is_on { 204 } else { 409 }
   @locks[at].approvals.clear()
+}
+
+fn Model.acknowledge(edit self, by: Technician, at: Int) {
+  reply = try_acknowledge(@client(by.name), @locks[at].path())
+  who = @member(by.name).who
+  if @locks[at].notice is not none and @locks[at].owner != who {
+    expect is_refusal(reply, 403, "not_your_lock")
+  } else {
+    @close(reply, at, :closed(who, none))
+  }
+}
+
+fn Model.tell(edit self, by: Supervisor, at: Int) {
+  @reasons_given += 1
+  note = "Note {@reasons_given}"
+  reply = try_tell(@client(by.name), @locks[at].path(), note)
+  if @locks[at].notice is not none and not @revoked.any(gone => gone.who == @locks[at].owner) {
+    expect is_refusal(reply, 409, "owner_enrolled")
+  } else {
+    @close(reply, at, :closed(@member(by.name).who, note))
+  }
+}
+
+fn Model.close(edit self, reply: Reply, at: Int, closed: Notice) {
+  match @locks[at].notice {
+    none => expect is_refusal(reply, 409, "no_notice")
+    some(:closed(_, _)) => expect is_refusal(reply, 409, "notice_closed")
+    some(:open) => {
+      expect reply.status() == 200
+      @locks[at].notice = closed
+    }
+  }
 }
 
 fn Model.restart(edit self, place: Place) {
@@ -213,6 +290,9 @@ fn Model.play(edit self, step: Step) {
     :remove(by, back) => @remove(by, @position(back))
     :approve(by, back) => @approve(by, @position(back))
     :call_off(by, back) => @call_off(by, @position(back))
+    :acknowledge(by, back) => @acknowledge(by, @position(back))
+    :tell(by, back) => @tell(by, @position(back))
+    :override(back) => for by in Supervisor.all { @approve(by, @position(back)) }
     :restart(place) => @restart(place)
     :stop(place) => {
       expect @client("ann").post("/turbines/{place.name}/stop", "").status() == 200
@@ -240,7 +320,14 @@ fn Model.compare_board(self, place: Place) {
   (olga, path) = (@client("olga"), "/turbines/{place.name}")
   expect olga.get(path).text_at("status") == if @running.has(place) { "running" } else { "stopped" }
   expect locks_in(olga.get("{path}/locks")) == @locks_on(place)
-  expect history_in(olga.get("{path}/history?limit=200")) == @history_of(place)
+  expect records_in(olga.get("{path}/history?limit=200"), "items") == @history_of(place)
+}
+
+fn Model.compare_own_list(self, technician: Technician) {
+  (reply, owner) = (@client(technician.name).get("/me/locks"), @member(technician.name).who)
+  hanging = @locks.filter(lock => lock.is_on and lock.owner == owner)
+  expect locks_in(reply) == hanging.map(lock => lock.listed(@open_approvals(lock)))
+  @compare_notices(reply, owner)
 }
 
 fn compare(steps: [Step], reuses_key: Bool) {
@@ -259,6 +346,9 @@ fn compare(steps: [Step], reuses_key: Bool) {
       expect try_approve(member.client, model.locks[0].path()).status() == 401
     }
 
+    for technician in Technician.all { model.compare_own_list(technician) }
+    expect records_in(model.client("olga").get("/notices?limit=200"), "items")
+      == model.open_notices()
     for place in Place.all {
       model.compare_board(place)
       model.restart(place)
@@ -291,4 +381,20 @@ test "the server answers as the model does, whatever comes between two approvals
   middle = between[each(0..between.size)]
   first: List<Step> = [:approve(:sue, 0)]
   compare(first + middle + [:approve(:sam, 0), :approve(:sue, 0), :power_failure], reuses_key: true)
+}
+
+test "the server answers as the model does, whatever comes between an override and the next lock" {
+  set_time_limit(5m)
+  between: List<Step> = [
+    :acknowledge(:ann, 0),
+    :acknowledge(:ann, 1),
+    :acknowledge(:bo, 0),
+    :tell(:sue, 0),
+    :revoke_technician(:ann),
+    :power_failure,
+  ]
+
+  before: List<Step> = [:hang(:ann, :south, :hydraulic), :override(0), :override(1)]
+  middle = [between[each(0..between.size)], between[each(0..between.size)]]
+  compare(before + middle + [:hang(:ann, :north, :electrical)], reuses_key: true)
 }
