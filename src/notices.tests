@@ -4,8 +4,8 @@ import server/scenarios {
   TestClient, checkpoint, kill, main_host, move_clock, power_loss, set_disk_fault, start, wait,
 }
 import ./scenes {
-  add_stopped_turbine, admin, enrolled, hung, is_refusal, record_paths, try_acknowledge,
-  try_approve, try_hang, revoke_token, try_tell, with_server,
+  add_stopped_turbine, admin, enrolled, hung, is_refusal, lock_paths, try_restart, record_paths,
+  try_acknowledge, try_approve, try_hang, revoke_token, try_tell, with_server,
 }
 
 with scenarios
@@ -308,5 +308,101 @@ test "whatever fails, a new lock is hung only once the acknowledgement is saved"
     expect not (has_lock and is_open)
     if acknowledged.end is :status(200) { expect not is_open }
     if next.end is :status(201) { expect has_lock }
+  })
+}
+
+// The steps are numbered as the ticket's cases are. Its seventh is in upgrade.tests.
+test "from an override to the next lock, for an owner who is there and one who has been revoked" {
+  with_site(site => {
+    Site { ann, bo, sue, sam, olga } = site
+
+    // 1. Ann's list has her locks, and a first approval opens no notice.
+    a = hung(ann, "t8", "electrical")
+    (b, c) = (hung(ann, "t7", "electrical"), hung(ann, "t7", "hydraulic"))
+    expect try_approve(sue, c, "Gone home").status() == 202
+    var mine = ann.get("/me/locks")
+    expect lock_paths(mine) == [a, b, c] and mine.json_at("locks.2").contains("pending_override")
+    expect mine.int_at("open_notices") == 0 and mine.json_at("notices") == "[]"
+    expect is_refusal(try_acknowledge(ann, c), 409, "no_notice")
+    expect olga.get("/me/locks").body == `{"locks":[],"open_notices":0,"notices":[]}`
+
+    // 2. Each override opens a notice, which holds up no restart.
+    overridden = try_approve(sam, c, "Gone home")
+    expect overridden.status() == 200 and overridden.json_at("notice") == `{"status":"open"}`
+    site.override(b)
+    mine = ann.get("/me/locks")
+    expect lock_paths(mine) == [a] and mine.int_at("open_notices") == 2
+    expect record_paths(mine, "notices") == [c, b]
+    for at in 0..2 {
+      for n, name in ["Sue", "Sam"] {
+        expect mine.text_at("notices.{at}.approvals.{n}.supervisor.name") == name
+        expect mine.text_at("notices.{at}.approvals.{n}.reason") == "Gone home"
+      }
+    }
+
+    page = olga.get("/notices?limit=1")
+    expect record_paths(page, "items") == [c]
+    expect record_paths(olga.get("/notices?limit=1&from={page.text_at("next")}"), "items") == [b]
+    expect try_restart(olga, "t7").status() == 200
+
+    // 3. They hold up Ann's new locks, and nothing else.
+    var refused = try_hang(ann, "t8", "hydraulic")
+    expect is_refusal(refused, 409, "notice_open") and refused.int_at("open_notices") == 2
+    expect record_paths(refused, "notices") == [c, b]
+    expect ["t7", "hydraulic", "NOT hung"].all(word => refused.text_at("message").contains(word))
+    expect is_refusal(try_hang(ann, "t7", "electrical"), 409, "notice_open")
+    expect is_refusal(try_hang(ann, "t8", "yaw"), 400, "unknown_source")
+    expect ann.post("/turbines/t8/stop", "").status() == 200
+    d = hung(bo, "t8", "hydraulic")
+    removed = ann.delete(a)
+    expect removed.status() == 200 and not removed.body.contains("notice")
+    expect is_refusal(try_acknowledge(ann, a), 409, "no_notice")
+
+    // 4. Only Ann closes hers.
+    for other in [bo, sue, admin()] {
+      expect is_refusal(try_acknowledge(other, c), 403, "not_your_lock")
+    }
+
+    expect is_refusal(try_tell(sue, c), 409, "owner_enrolled")
+    expect is_refusal(try_tell(olga, c), 403, "wrong_role")
+    expect try_acknowledge(ann, c.replace("/t7/", "/t8/")).status() == 404
+    retrying = ann.with_header("idempotency-key", "the-same-key")
+    closed = try_acknowledge(retrying, c)
+    expect closed.status() == 200 and closed.text_at("notice.by.name") == "Ann"
+    expect not closed.json_at("notice").contains("note")
+    expect is_refusal(try_acknowledge(retrying, c), 409, "notice_closed")
+
+    // 5. The other one outlasts a crash.
+    kill()
+    start([])
+    refused = try_hang(ann, "t8", "electrical")
+    expect is_refusal(refused, 409, "notice_open") and record_paths(refused, "notices") == [b]
+    expect try_acknowledge(ann, b).status() == 200
+    expect try_hang(ann, "t8", "electrical").status() == 201
+    expect open_on_site().is_empty()
+    history = olga.get("/turbines/t7/history")
+    for at in 0..2 {
+      expect history.text_at("items.{at}.notice.status") == "closed"
+      expect history.text_at("items.{at}.notice.by.name") == "Ann"
+      for field in ["lock", "released_at", "approvals"] {
+        expect history.json_at("items.{at}.{field}") == mine.json_at("notices.{at}.{field}")
+      }
+    }
+
+    // 6. A supervisor closes a revoked owner's, which is nothing to someone new in that name.
+    old_id = bo.get("/me").text_at("id")
+    revoke_token(bo)
+    new_bo = enrolled("Bo", "technician")
+    site.override(d)
+    expect open_on_site() == [d] and olga.get("/notices").text_at("items.0.lock.owner.id") == old_id
+    expect new_bo.get("/me/locks").int_at("open_notices") == 0
+    expect try_hang(new_bo, "t8", "hydraulic").status() == 201
+    expect is_refusal(try_acknowledge(new_bo, d), 403, "not_your_lock")
+    expect try_tell(sam, d, "...").status() == 400
+    told = try_tell(sam, d, "Told Bo at the gate")
+    expect told.status() == 200 and told.text_at("notice.by.name") == "Sam"
+    expect told.text_at("notice.note") == "Told Bo at the gate"
+    expect is_refusal(try_tell(sue, d), 409, "notice_closed")
+    expect olga.get("/turbines/t8/history").json_at("items.0") == told.body
   })
 }

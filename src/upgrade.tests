@@ -3,7 +3,9 @@
 // that, Ann had one lock on t7 overridden, and removed another.
 import server/scenarios { TestClient, as_user, kill, main_host, power_loss, start }
 import ./main
-import ./scenes { admin, admin_token, record_paths, try_approve }
+import ./scenes {
+  admin, admin_token, is_refusal, record_paths, try_acknowledge, try_approve, try_hang,
+}
 
 with scenarios
 
@@ -56,6 +58,19 @@ test "each old override has one open notice, ahead of any new one, and an old re
     kill()
     start([])
     expect record_paths(admin().get("/notices"), "items")[24..] == [anns_overridden, bos_hanging]
+  })
+}
+
+test "an old override holds up its owner until they acknowledge it, and then stays closed" {
+  with_old_data(() => {
+    start([])
+    ann = client(:ann)
+    refused = try_hang(ann, "t7", "electrical")
+    expect is_refusal(refused, 409, "notice_open") and refused.int_at("open_notices") == 1
+    expect try_acknowledge(ann, anns_overridden).status() == 200
+    kill()
+    start([])
+    expect try_hang(ann, "t7", "electrical").status() == 201
   })
 }
 
