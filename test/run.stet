@@ -11,7 +11,9 @@ const admin_token = "the-administrators-test-token"
 data Enrolled is Json { token: Text }
 data Lock is Json { id: Text }
 data Locks is Json { locks: List<Lock> }
-data History is Json { items: List<json.RawJson>, next: Text? }
+data Page is Json { items: List<json.RawJson>, next: Text? }
+data Record is Json { lock: Lock }
+data Notices is Json { open_notices: Int, notices: List<Record> }
 
 // Starts the server, and waits until it says that it's ready.
 fn start() -> exec.Child {
@@ -102,13 +104,46 @@ fn approve_all(supervisor: web.Client, turbine: Str, ids: [Text], status: Int) {
   }
 }
 
-fn count_history(client: web.Client, turbine: Str) -> Int {
+fn count_items(client: web.Client, page_from: fn(Str) -> Url) -> Int {
   var count = 0, cursor = ""
   loop {
-    page = client.get_json<History>("/turbines/{turbine}/history?limit=200&from={cursor}")
+    page = client.get_json<Page>(page_from(cursor))
     count += page.items.size
     cursor = page.next else return count
   }
+}
+
+// One technician has more notices than a reply shows, each with the longest reasons.
+fn work_through_notices(sue: web.Client, sam: web.Client) {
+  (bo, sources) = (enroll("Bo", "technician"), List.filled_by(50, n => "s{n}"))
+  turbines = List.filled_by(5, n => "notices-{n}")
+  ids = turbines.map(turbine => {
+    register(turbine, sources)
+    _ = with_status(200, post(bo, "/turbines/{turbine}/stop"))
+    sources.map(source => with_status(201, hang(bo, turbine, source)).parse_json<Lock>().id)
+  })
+
+  for at, turbine in turbines {
+    approve_all(sue, turbine, ids[at], 202)
+    approve_all(sam, turbine, ids[at], 200)
+  }
+
+  listed = bo.get_json<Notices>("/me/locks")
+  refused = with_status(409, hang(bo, turbines[0], "s0")).parse_json<Notices>()
+  shown = listed.notices.map(record => record.lock.id)
+  if listed.open_notices != 250 or shown != ids.join([])[..200] or refused != listed {
+    panic("a notice is missing")
+  }
+
+  for at, turbine in turbines {
+    for id in ids[at] {
+      statuses =
+        tasks.map_index(2, _ => post(bo, "/turbines/{turbine}/locks/{id}/acknowledge").status)
+      if statuses.sorted() != [200, 409] { panic("two acknowledgements ended with {statuses}") }
+    }
+  }
+
+  _ = with_status(201, hang(bo, turbines[0], "s0"))
 }
 
 fn main() {
@@ -118,7 +153,8 @@ fn main() {
 
   turbine = "t".repeat(64)
   ids = fill_turbine(turbine)
-  approve_all(enroll("Sue", "supervisor"), turbine, ids, 202)
+  (sue, sam) = (enroll("Sue", "supervisor"), enroll("Sam", "supervisor"))
+  approve_all(sue, turbine, ids, 202)
 
   _ = exec.stop(server, :kill, 0s)
   server = start()
@@ -128,9 +164,18 @@ fn main() {
     panic("a lock is lost")
   }
 
-  approve_all(enroll("Sam", "supervisor"), turbine, ids, 200)
+  approve_all(sam, turbine, ids, 200)
   _ = with_status(200, post(operator, "/turbines/{turbine}/restart"))
-  if count_history(operator, turbine) != ids.size { panic("an override isn't on record") }
+  if count_items(operator, from => "/turbines/{turbine}/history?limit=200&from={from}")
+      != ids.size {
+    panic("an override isn't on record")
+  }
+
+  if count_items(operator, from => "/notices?limit=200&from={from}") != ids.size {
+    panic("an override has no notice")
+  }
+
+  work_through_notices(sue, sam)
 
   if exec.stop(server, :term, 10s) is not :exited(0) { panic("the server didn't stop cleanly") }
 }
