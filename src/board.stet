@@ -83,12 +83,12 @@ pub fn locks_of(state: State, person_id: Str) -> List<(LockKey, Lock)> {
 pub fn count_open_notices(state: State, person_id: Str) -> Int {
   claim (result > 0) == has_open_notice(state, person_id)
 
-  state.notices.all_by(it => it.open_by_owner).under(person_id).count()
+  state.notices.count_by(it => it.owner, person_id)
 }
 
 // Returns the locks of the person's first 200 open notices, oldest override first.
 pub fn first_open_notices(state: State, person_id: Str) -> List<LockKey> {
-  state.notices.all_by(it => it.open_by_owner).under(person_id).limit(200).keys()
+  state.notices.all_by(it => it.owner_and_position).under(person_id).limit(200).keys()
 }
 
 pub type Hanging = hung(Lock) | notice_open

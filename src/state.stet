@@ -122,13 +122,18 @@ pub type Notice =
   | told(supervisor: Text, note: Reason, at: Moment)
 
 // These have only the open notices, so that finding them gets no slower as the history grows.
-pub data NoticeIndexes { open: store.Index<Int>, open_by_owner: store.Index<(Text, Int)> }
+pub data NoticeIndexes {
+  position: store.Index<Int>,
+  owner: store.Index<Text>,
+  owner_and_position: store.Index<(Text, Int)>,
+}
 
 pub NoticeIndexes is store.Indexes<LockKey, Notice> {
   fn add_keys(edit self, _key: LockKey, notice: Notice) {
     :open(owner, position) = notice else return
-    @open.add(position)
-    @open_by_owner.add((owner, position))
+    @position.add(position)
+    @owner.add(owner)
+    @owner_and_position.add((owner, position))
   }
 }
 
@@ -439,7 +444,7 @@ pub State is saved_state.Stored {
     proved require kept_rightly_closed
 
     owner_knows = locks.all_changes(before.locks, (_, was, now) => match (was, now) {
-      (none, some(lock)) => notices.all_by(it => it.open_by_owner).under(lock.owner).count() == 0
+      (none, some(lock)) => notices.count_by(it => it.owner, lock.owner) == 0
       else => true
     })
 

@@ -14,6 +14,8 @@ fn open_each(keys: [LockKey]) {
     tx.allow_when_full()
     for key in keys {
       record = state.released.get(key) else panic("a record is never removed")
+
+      // The proof of the rules doesn't know where the keys came from.
       if record.how is :overridden(_, _) { board.open_notice(edit state, key, record.lock.owner) }
     }
   })

@@ -109,6 +109,7 @@ pub data ClosingView { by: Who, at: Moment, note: Text? = none }
 pub type NoticeView = open | closed(ClosingView)
 pub NoticeView is Json { tag = :member("status") }
 
+// An override has no row only until src/upgrade.stet has run, which opens its notice.
 fn notice_status(state: State, key: LockKey, owner: Str) -> NoticeView {
   match state.notices.get(key) {
     none | some(:open(_, _)) => :open
