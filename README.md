@@ -1,6 +1,6 @@
 # Turbine Lockout Board
 
-An HTTP service that records technicians' personal safety locks on wind turbines. It grants a restart only once every lock has been removed by its owner or overridden by two supervisors. NOTES.md has the rules, and what the owner has decided where SPEC.md is silent.
+An HTTP service that records technicians' personal safety locks on wind turbines. It grants a restart only once every lock has been removed by its owner or overridden by two supervisors. A technician whose lock was overridden hangs no other until they have acknowledged that. NOTES.md has the rules, and what the owner has decided where SPEC.md is silent.
 
 ## Running it
 
@@ -9,6 +9,8 @@ An HTTP service that records technicians' personal safety locks on wind turbines
     tmp/main &
 
 It listens on `HOST` and `PORT` (127.0.0.1:8080), and keeps its data in the folder `DATA` (data/). After the first start, set `DATA_THERE=1`, so that it won't start with an empty board if that folder goes missing. `ADMIN_TOKEN` is the administrator's token, and needs at least 16 bytes. It speaks plain HTTP, so put it behind a proxy with TLS before other machines use it.
+
+The first start on data from before there were notices opens one for each old override, so those owners have to acknowledge before their next lock. It doesn't serve until that's saved, and exits if it can't be. Take a backup first, since the earlier build won't start on the data afterward.
 
 In the same shell, with curl and jq:
 
@@ -57,6 +59,8 @@ Every route but `GET /healthz` needs a bearer token. A person is a `technician`,
 | `POST /turbines/:turbine/restart` | operator | Grants a restart (200), or refuses with 409 `locks_remain` and the `locks` |
 | `GET /turbines/:turbine/history` | anyone | Lists the locks that have come off, with any approvals, in pages |
 
+A notice is shown as its lock's history record, whose `notice` is `{"status":"open"}` or `{"status":"closed","by":{id,name},"at":…}`, with a `note` if a supervisor closed it. A removed lock's record has no `notice`.
+
 An error is `{"error": CODE, "message": …}`. A page is `{"items": […], "next": CURSOR}`: pass `?from=CURSOR` for the next, and `limit` for up to 200 items. If a request for a lock or a restart gets no answer, or a 5xx, it may or may not have been saved, so look at the board before acting.
 
 ## What's proved, and what's tested
@@ -66,27 +70,31 @@ An error is `{"error": CODE, "message": …}`. A page is `{"items": […], "next
 - Turbines and their sources are never removed or renamed, and every lock is on one of its turbine's sources.
 - A lock's owner and source never change. It comes off only by its owner, or by two different supervisors who each approved that lock within 30 minutes.
 - A new lock has no approval, a supervisor can only approve in their own name, and only a supervisor calls off an override that's still in time.
-- Each lock that comes off goes on record, with both approvals if it was overridden, and the record is never edited. A lock is dated when it's hung and when it comes off.
+- Each lock that comes off goes on record, with both approvals if it was overridden, and the record is never edited. (Its notice is saved apart from it.) A lock is dated when it's hung and when it comes off.
+- Every override opens one notice, for the lock's owner, and no other lock has one. Nobody hangs a lock until they have themselves acknowledged every override of theirs. For overrides from before there were notices, that rests on the upgrade (src/upgrade.stet), which is only tested.
+- A notice is closed only by its owner while they're enrolled, or by a supervisor once the owner is revoked, in their own name and at the time. It's never removed, and once closed it never changes.
 - Only a technician hangs a lock, only an operator restarts, and nobody's role changes. A turbine starts as running, and each stop or restart is saved under the name of the enrolled person who made it.
 
 **Proved of the functions that decide** (src/board.stet):
-- A technician's lock on a source of a stopped turbine is accepted, unless theirs is already on that source or the turbine has 1,000. It changes nothing else.
+- A technician's lock on a source of a stopped turbine is accepted, unless they have an open notice, theirs is already on that source or the turbine has 1,000. It changes nothing else. With an open notice they're refused for that, even if the turbine is running.
 - Anyone who is enrolled and not revoked can report a stop. It changes only that turbine's status and who set it when, and a second report changes nothing.
 - An operator's restart of a stopped turbine is granted exactly when it has no lock. A grant touches no lock and no other turbine, and a refusal changes nothing.
 - An owner can always remove their lock. A supervisor can always approve unless their own approval is open, and a second one in time always completes the override. An approval is saved with the reason that was given. None of these touches another lock or a turbine.
 - A supervisor can always call off the override of a lock that's still on. That drops the lock's approval, and changes nothing else.
+- An owner who isn't revoked can always acknowledge their open notice, and a supervisor can always close a revoked owner's, with the note that was given. Either closes that one notice, and changes nothing else. The order of the refusals is only tested.
 - A lapse drops an approval exactly when it's out of time, and leaves the lock on. That the server finds those approvals each second (src/lapses.stet) is only tested.
 
 **Proved of replies:**
 - A restart is answered with 200 exactly when it's granted. An operator whose stopped turbine has locks gets a 409, whose JSON shows every lock on that turbine with its owner's id and name, and no other lock. Its message has each of those names (src/restarts.stet). That the message names nobody else is only tested.
 - The view of a turbine has its saved status. The view of a hanging lock has its saved approval, unless that supervisor is revoked, so it hides none that could be completed.
-- The view of an overridden lock has both supervisors and their reasons (src/views.stet). Which records are on a page of the history is only tested.
+- The view of an overridden lock has both supervisors and their reasons, and says that its notice is open, or else who closed it, when and with what note (src/views.stet). A removed lock's has no notice. Which records are on a page of the history or in a list of notices, their order and `open_notices` are only tested.
+- The list that's built for `GET /me/locks` has every hanging lock of that person's, and no other lock (src/locks.stet). Its order is only tested.
 - How a turbine, a lock or a record is shown, and whether the board accepts a request or why not, doesn't depend on anyone's token (src/privacy.stet). The routes for people, the handlers and the log are only tested for that.
 
-**Where the proofs stop.** They take the store's word that changes happen one at a time and that its tables work, sign-in's word for who is calling, and the clock's for the time. "Accepted" and "always" are about the decision, so a lock may still be over its technician's rate limit, and the store may still fail to save a change. They also leave out a call that panics, as it would if the store gave an id twice. That each handler passes on the turbine, lock and reason that it was sent is only tested.
+**Where the proofs stop.** They take the store's word that changes happen one at a time and that its tables work, sign-in's word for who is calling, and the clock's for the time. "Accepted" and "always" are about the decision, so a lock may still be over its technician's rate limit, and the store may still fail to save a change. They also leave out a call that panics, as it would if the store gave an id twice. That each handler passes on the caller, turbine, lock, reason and note that it was sent is only tested.
 
 **Checked by the compiler:** only src/state.stet can call `database.write`, only src/lapses.stet and src/upgrade.stet can call `database.change`, and no code can run the library's jobs or use `act_for` to take someone's name (package.stet). That no route replays an old answer is only tested.
 
-**Checked at run time:** that only the administrator enrolls or revokes people and adds turbines or sources, that a new lock doesn't have the id of an old one, and that a new name or reason has a letter that isn't invisible.
+**Checked at run time:** that only the administrator enrolls or revokes people and adds turbines or sources, that a new lock doesn't have the id of an old one, and that a new name, reason or note has a letter that isn't invisible.
 
-**Only tested:** sign-in and revocation, that a name is enrolled once, the rate limit on locks, the other HTTP replies, working on a full disk, and that an acknowledged lock, call-off or revocation survives crashes, power failures and a bad disk. The tests race locks against restarts, in simulation and on the built server. They also compare the server with a plain model, through revocations and repeated idempotency keys, down to the supervisors and reasons in the history.
+**Only tested:** sign-in and revocation, that a name is enrolled once, the rate limit on locks, the other HTTP replies, working on a full disk, and that a lock, override, acknowledgement, call-off or revocation that got its reply survives crashes, power failures and a bad disk. The tests race locks against restarts and closings against each other, in simulation and on the built server, and in simulation an override against its owner's next lock. They upgrade a data folder that the earlier build wrote (test/before-notices/). They also compare the server with a plain model, through revocations and repeated idempotency keys, down to the supervisors, reasons and notices in the history. That lists and locks get no slower as the history grows was only measured by hand.
