@@ -80,6 +80,11 @@ pub fn locks_of(state: State, person_id: Str) -> List<(LockKey, Lock)> {
   rows
 }
 
+// Returns the person's locks on one turbine, oldest first.
+pub fn locks_of_on(state: State, person_id: Str, turbine_id: Str) -> List<(LockKey, Lock)> {
+  state.locks.all_with_key(it => it.owner, person_id).under(turbine_id).to_list()
+}
+
 pub fn count_open_notices(state: State, person_id: Str) -> Int {
   claim (result > 0) == has_open_notice(state, person_id)
 
@@ -192,6 +197,10 @@ pub fn open_notice(edit state: State, key: LockKey, owner: Str) {
   state.notices.insert(key, :open(owner, state.notices.size()))
 }
 
+fn already_approved() -> error.Error {
+  error.conflict("A different supervisor has to agree.", code: "already_approved")
+}
+
 pub type Override = half_approved(Lock) | overridden(Released)
 
 pub fn approve(edit state: State, by: Str, now: Moment, key: LockKey, reason: Reason) -> Override {
@@ -250,9 +259,7 @@ pub fn approve(edit state: State, by: Str, now: Moment, key: LockKey, reason: Re
     return :half_approved(approved)
   }
 
-  if first.supervisor == by {
-    fail error.conflict("A different supervisor has to agree.", code: "already_approved")
-  }
+  if first.supervisor == by { fail already_approved() }
 
   open_notice(edit state, key, lock.owner)
   :overridden(release(edit state, key, Released {
@@ -260,6 +267,40 @@ pub fn approve(edit state: State, by: Str, now: Moment, key: LockKey, reason: Re
     how: :overridden(first, approval),
     at: now,
   }))
+}
+
+// Approves each of the owner's locks on the turbine, and returns the records of those that came
+// off. Each lock needs two approvals of its own, so one that was hung after the first stays on.
+pub fn approve_all(
+  edit state: State,
+  by: Str,
+  now: Moment,
+  turbine_id: Str,
+  owner: Str,
+  reason: Reason,
+) -> List<(LockKey, Released)> {
+  access.permit(state, by, :approve)
+  _ = find_turbine(state, turbine_id)
+  if not state.people.has(owner) { fail error.not_found("There's no such person.") }
+  hanging = locks_of_on(state, owner, turbine_id)
+  if hanging.is_empty() {
+    fail error.conflict("That person has no lock on the turbine.", code: "no_locks")
+  }
+
+  waiting = hanging.filter(((_, lock)) => {
+    not (state.open_approval(lock, now) is some(first) and first.supervisor == by)
+  })
+
+  if waiting.is_empty() { fail already_approved() }
+
+  var overridden = List<(LockKey, Released)>()
+  for (key, _) in waiting {
+    if approve(edit state, by, now, key, reason) is :overridden(record) {
+      overridden.push((key, record))
+    }
+  }
+
+  overridden
 }
 
 // Drops a first approval. That only keeps the lock on, so any supervisor may do it.

@@ -5,7 +5,7 @@ import server/request_search
 import server/scenarios { Reply, fill_in_path, power_loss, served_routes, start }
 import ./scenes {
   add_stopped_turbine, admin, enrolled, hung, owners, try_approve, try_enroll, try_hang,
-  try_restart, with_server, revoke_token, try_acknowledge, try_tell,
+  try_restart, with_server, revoke_token, try_acknowledge, try_tell, id_of, try_approve_all,
 }
 
 with scenarios
@@ -156,9 +156,12 @@ fn set_up_crew(name: Str) -> Customer {
   _ = try_restart(operator, turbine)
   _ = technician.post("/turbines/{turbine}/stop", "")
   _ = try_approve(first, hung(technician, turbine, "electrical"))
+  _ = hung(technician, turbine, "yaw")
+  _ = try_approve_all(first, turbine, id_of(technician))
 
   locks = "/turbines/:turbine/locks"
   overriding = "POST DELETE {locks}/:id/override"
+  overriding_all = "POST /turbines/:turbine/owners/:person/override"
   restarting = "POST /turbines/:turbine/restart"
   Customer {
     people: [technician, first, second, operator],
@@ -166,6 +169,7 @@ fn set_up_crew(name: Str) -> Customer {
     staff_only: ["/people/*", "POST /turbines", "POST /turbines/:turbine/sources"],
     refused: [
       (technician, overriding),
+      (technician, overriding_all),
       (technician, restarting),
       (technician, "POST {locks}/:id/told"),
       (first, "POST {locks}/:id/acknowledge"),
@@ -173,6 +177,7 @@ fn set_up_crew(name: Str) -> Customer {
       (first, "DELETE {locks}/:id"),
       (first, restarting),
       (operator, "POST DELETE {locks}/*"),
+      (operator, overriding_all),
     ],
   }
 }

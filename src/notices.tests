@@ -1,11 +1,10 @@
-import json
 import tasks
 import server/scenarios {
   TestClient, checkpoint, kill, main_host, move_clock, power_loss, set_disk_fault, start, wait,
 }
 import ./scenes {
-  add_stopped_turbine, admin, enrolled, hung, is_refusal, lock_paths, try_restart, record_paths,
-  try_acknowledge, try_approve, try_hang, revoke_token, try_tell, with_server,
+  add_stopped_turbine, admin, enrolled, fifty_locks, hung, is_refusal, lock_paths, try_restart,
+  record_paths, try_acknowledge, try_approve, try_hang, revoke_token, try_tell, with_server,
 }
 
 with scenarios
@@ -36,15 +35,6 @@ fn Site.override(self, lock: Str, reason: Str = "Gone home") {
 fn open_on_site() -> List<Text> { record_paths(admin().get("/notices?limit=200"), "items") }
 
 fn open_for(owner: TestClient) -> List<Text> { record_paths(owner.get("/me/locks"), "notices") }
-
-// Registers a stopped turbine with 50 sources, and hangs the owner's lock on each.
-fn fifty_locks(owner: TestClient, turbine: Str) -> List<Text> {
-  sources = List.filled_by(50, n => "s{n}")
-  body = json.object().put("id", turbine).put("sources", sources).finish()
-  expect admin().post("/turbines", body).status() == 201
-  expect owner.post("/turbines/{turbine}/stop", "").status() == 200
-  sources.map(source => hung(owner, turbine, source))
-}
 
 test "only a completed override opens a notice, for the lock's owner, and it never expires" {
   with_site(site => {

@@ -1,15 +1,16 @@
-// The routes by which two supervisors override a lock.
+// The routes by which two supervisors override a lock, or all of one owner's on a turbine.
 import json { Json }
 import server/http { Request, Response, SignedIn }
 import server/verbs { Verbs }
 import ./board
 import ./lapses
 import ./state { write_board, NewReason }
-import ./views
+import ./views { LockView, ReleasedView }
 
 pub fn add_routes(edit router: http.Router<Text>) {
   router.write("POST /turbines/:turbine/locks/:id/override", approve)
   router.write("DELETE /turbines/:turbine/locks/:id/override", call_off)
+  router.write("POST /turbines/:turbine/owners/:person/override", approve_all)
   router.background(lapses.watch)
 }
 
@@ -28,6 +29,23 @@ fn approve(
       :half_approved(lock) => http.json_of(202, views.hanging_lock(state, key, lock))
       :overridden(record) => http.json_of(200, views.released(state, key, record))
     }
+  })
+}
+
+data Overrides is Json { overridden: List<ReleasedView>, locks: List<LockView> }
+
+fn approve_all(
+  caller: SignedIn<Text>,
+  request: Request,
+  turbine: Str,
+  person: Str,
+  new: NewApproval,
+) -> Response {
+  write_board(request, caller, (state, tx) => {
+    records = board.approve_all(edit state, tx.user_id, tx.now, turbine, person, new.reason)
+    overridden = records.map(((key, record)) => views.released(state, key, record))
+    locks = views.hanging_locks(state, board.locks_of_on(state, person, turbine))
+    http.json_of(if locks.is_empty() { 200 } else { 202 }, Overrides { overridden, locks })
   })
 }
 

@@ -25,8 +25,10 @@ pub fn is_refusal(reply: Reply, status: Int, code: Str) -> Bool {
   reply.status() == status and reply.text_at("error") == code
 }
 
+pub fn id_of(person: TestClient) -> Text { person.get("/me").text_at("id") }
+
 pub fn revoke_token(person: TestClient) {
-  expect admin().delete("/people/{person.get("/me").text_at("id")}").status() == 204
+  expect admin().delete("/people/{id_of(person)}").status() == 204
 }
 
 // Registers a turbine whose sources are "electrical" and "hydraulic".
@@ -49,12 +51,30 @@ pub fn hung(technician: TestClient, turbine: Str, source: Str) -> Text {
   "/turbines/{turbine}/locks/{try_hang(technician, turbine, source).text_at("id")}"
 }
 
+// Registers a stopped turbine with 50 sources, and hangs the owner's lock on each.
+pub fn fifty_locks(owner: TestClient, turbine: Str) -> List<Text> {
+  sources = List.filled_by(50, n => "s{n}")
+  body = json.object().put("id", turbine).put("sources", sources).finish()
+  expect admin().post("/turbines", body).status() == 201
+  expect owner.post("/turbines/{turbine}/stop", "").status() == 200
+  sources.map(source => hung(owner, turbine, source))
+}
+
 pub fn try_approve(
   client: TestClient,
   lock: Str,
   reason: Str = "The owner has left the site",
 ) -> Reply {
   client.post("{lock}/override", json.object().put("reason", reason).finish())
+}
+
+pub fn try_approve_all(
+  client: TestClient,
+  turbine: Str,
+  owner_id: Str,
+  reason: Str = "The owner has left the site",
+) -> Reply {
+  try_approve(client, "/turbines/{turbine}/owners/{owner_id}", reason)
 }
 
 pub fn try_acknowledge(client: TestClient, lock: Str) -> Reply {

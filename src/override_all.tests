@@ -1,0 +1,152 @@
+// Tests of the route that overrides all of one owner's locks on a turbine.
+import json
+import server/scenarios { Reply, TestClient, kill, move_clock, start }
+import ./scenes {
+  admin, enrolled, fifty_locks, hung, id_of, is_refusal, lock_paths, owners, record_paths,
+  revoke_token, try_approve, try_approve_all, try_restart, with_server,
+}
+
+with scenarios
+
+data Site { ann: TestClient, bo: TestClient, sue: TestClient, sam: TestClient, olga: TestClient }
+
+const sources: List<Text> = ["electrical", "hydraulic", "rotor"]
+
+// Turbines t7 and t8 are both stopped.
+fn with_site(scene: fn(Site)) {
+  with_server(() => {
+    site = Site {
+      ann: enrolled("Ann", "technician"),
+      bo: enrolled("Bo", "technician"),
+      sue: enrolled("Sue", "supervisor"),
+      sam: enrolled("Sam", "supervisor"),
+      olga: enrolled("Olga", "operator"),
+    }
+
+    for id in ["t7", "t8"] {
+      body = json.object().put("id", id).put("sources", sources).finish()
+      expect admin().post("/turbines", body).status() == 201
+      expect site.olga.post("/turbines/{id}/stop", "").status() == 200
+    }
+
+    scene(site)
+  })
+}
+
+fn locks_on(turbine: Str) -> Reply { admin().get("/turbines/{turbine}/locks") }
+
+// Whose approval each of the reply's `locks` shows, or "" if it has none.
+fn pending(reply: Reply) -> List<Text> {
+  List.filled_by(reply.int_at("locks.size"), at => {
+    if not reply.json_at("locks.{at}").contains("pending_override") { return "" }
+    reply.text_at("locks.{at}.pending_override.approval.supervisor.name")
+  })
+}
+
+// The two approvals of one of the reply's `overridden`, each as "name: reason".
+fn approvals(reply: Reply, at: Int) -> List<Text> {
+  List.filled_by(reply.int_at("overridden.{at}.approvals.size"), n => {
+    path = "overridden.{at}.approvals.{n}"
+    "{reply.text_at("{path}.supervisor.name")}: {reply.text_at("{path}.reason")}"
+  })
+}
+
+// The reply's status, the locks that it took off, and those that it left.
+fn outcome(reply: Reply) -> (Int, List<Text>, List<Text>) {
+  (reply.status(), record_paths(reply, "overridden"), lock_paths(reply))
+}
+
+// The steps are numbered as the ticket's cases are.
+test "two supervisors each say it once, and all of the owner's locks on that turbine come off" {
+  with_site(site => {
+    Site { ann, bo, sue, sam, olga } = site
+    (ann_id, bo_id) = (id_of(ann), id_of(bo))
+
+    // 1. The first call approves Ann's locks on t7, and no others.
+    (a, b) = (hung(ann, "t7", "rotor"), hung(ann, "t7", "hydraulic"))
+    (c, d) = (hung(ann, "t7", "electrical"), hung(ann, "t8", "electrical"))
+    e = hung(bo, "t7", "electrical")
+    var reply = try_approve_all(sue, "t7", ann_id, "Ann went home")
+    expect outcome(reply) == (202, [], [a, b, c]) and pending(reply) == ["Sue", "Sue", "Sue"]
+    expect pending(locks_on("t7")) == ["Sue", "Sue", "Sue", ""] and pending(locks_on("t8")) == [""]
+    expect is_refusal(try_approve_all(sue, "t7", ann_id, "Ann went home"), 409, "already_approved")
+    refused = try_restart(olga, "t7")
+    expect is_refusal(refused, 409, "locks_remain")
+    expect refused.text_at("message") == "Still locked out by Ann, Bo."
+
+    // 2. The second takes off those that are left, after a crash.
+    expect ann.delete(b).status() == 200
+    kill()
+    start([])
+    retrying = sam.with_header("idempotency-key", "the-same-key")
+    reply = try_approve_all(retrying, "t7", ann_id, "Checked the nacelle")
+    expect outcome(reply) == (200, [a, c], [])
+    for at in 0..2 {
+      expect approvals(reply, at) == ["Sue: Ann went home", "Sam: Checked the nacelle"]
+      expect reply.json_at("overridden.{at}.notice") == `{"status":"open"}`
+    }
+
+    expect lock_paths(locks_on("t7")) == [e] and lock_paths(locks_on("t8")) == [d]
+    mine = ann.get("/me/locks")
+    expect lock_paths(mine) == [d] and mine.int_at("open_notices") == 2
+    expect mine.json_at("notices") == reply.json_at("overridden")
+    reply = try_approve_all(retrying, "t7", ann_id, "Checked the nacelle")
+    expect is_refusal(reply, 409, "no_locks")
+
+    // 3. A refusal changes nothing.
+    for other in [ann, olga, admin()] {
+      expect is_refusal(try_approve_all(other, "t7", bo_id), 403, "wrong_role")
+    }
+
+    expect try_approve_all(sue, "t7", bo_id, "...").status() == 400
+    expect try_approve_all(sue, "t9", bo_id).status() == 404
+    expect try_approve_all(sue, "t7", "0".repeat(32)).status() == 404
+    expect is_refusal(try_approve_all(sue, "t7", id_of(olga)), 409, "no_locks")
+    expect is_refusal(try_approve_all(sue, "t8", bo_id), 409, "no_locks")
+    expect pending(locks_on("t7")) == [""]
+
+    // 4. A revoked owner isn't the new one in that name, and the route for one lock still works.
+    f = hung(bo, "t7", "rotor")
+    revoke_token(bo)
+    new_bo = enrolled("Bo", "technician")
+    g = hung(new_bo, "t7", "hydraulic")
+    expect outcome(try_approve_all(sue, "t7", bo_id)) == (202, [], [e, f])
+    expect try_approve(sam, e).status() == 200
+    expect outcome(try_approve_all(sam, "t7", bo_id)) == (200, [f], [])
+    expect lock_paths(locks_on("t7")) == [g] and pending(locks_on("t7")) == [""]
+
+    // 5. A call that comes too late is a first one.
+    expect try_approve_all(sue, "t8", ann_id).status() == 202
+    move_clock(31m)
+    reply = try_approve_all(sam, "t8", ann_id, "Late")
+    expect outcome(reply) == (202, [], [d]) and pending(locks_on("t8")) == ["Sam"]
+    reply = try_approve_all(sue, "t8", ann_id, "Again")
+    expect outcome(reply) == (200, [d], []) and approvals(reply, 0) == ["Sam: Late", "Sue: Again"]
+
+    // 6. The most locks that one owner can have on a turbine, with the longest reasons.
+    (fifty, reason) = (fifty_locks(new_bo, "t50"), each("a", "𠮷").repeat(2_000))
+    expect outcome(try_approve_all(sue, "t50", id_of(new_bo), reason)) == (202, [], fifty)
+    expect outcome(try_approve_all(sam, "t50", id_of(new_bo), reason)) == (200, fifty, [])
+    expect new_bo.get("/me/locks").int_at("open_notices") == 50
+    expect try_restart(olga, "t50").status() == 200
+  })
+}
+
+test "a lock that's hung after the first call stays on, until it has two approvals of its own" {
+  with_site(site => {
+    ann_id = id_of(site.ann)
+    (early, moved) = (hung(site.ann, "t7", "electrical"), hung(site.ann, "t7", "rotor"))
+    expect try_approve_all(site.sue, "t7", ann_id).status() == 202
+    expect site.ann.delete(moved).status() == 200
+    later = hung(site.ann, "t7", each("rotor", "hydraulic"))
+
+    second = try_approve_all(site.sam, "t7", ann_id, "Second")
+    expect outcome(second) == (202, [early], [later]) and pending(second) == ["Sam"]
+    expect owners(try_restart(site.olga, "t7")) == ["Ann"]
+    expect is_refusal(try_approve_all(site.sam, "t7", ann_id), 409, "already_approved")
+
+    third = try_approve_all(site.sue, "t7", ann_id, "Third")
+    expect outcome(third) == (200, [later], [])
+    expect approvals(third, 0) == ["Sam: Second", "Sue: Third"]
+  })
+}
