@@ -4,7 +4,7 @@
 import server/scenarios { Reply, TestClient, kill, move_clock, power_loss, start, wait }
 import ./scenes {
   add_stopped_turbine, enrolled, is_refusal, revoke_token, try_approve, try_hang, try_restart,
-  try_acknowledge, try_tell, with_server,
+  try_acknowledge, try_approve_all, try_tell, with_server,
 }
 
 with scenarios
@@ -23,6 +23,7 @@ type Step =
   | hang(Technician, Place, Source)
   | remove(Technician, Recent)
   | approve(Supervisor, Recent)
+  | approve_all(Supervisor, Recent, Place)  // for that lock's owner, who may be revoked
   | call_off(Supervisor, Recent)
   | acknowledge(Technician, Recent)
   | tell(Supervisor, Recent)
@@ -215,16 +216,17 @@ fn Model.remove(edit self, by: Technician, at: Int) {
   if is_owner { @locks[at].is_on = false }
 }
 
-fn Model.approve(edit self, by: Supervisor, at: Int) {
+fn Model.new_approval(edit self, by: Supervisor) -> Approval {
   @reasons_given += 1
-  approval = Approval { supervisor: @member(by.name).who, reason: "Reason {@reasons_given}" }
-  status = try_approve(@client(by.name), @locks[at].path(), approval.reason).status()
-  agreed = @open_approvals(@locks[at])
-  if not @locks[at].is_on or agreed.any(earlier => earlier.supervisor == approval.supervisor) {
-    expect status == 409
-    return
-  }
+  Approval { supervisor: @member(by.name).who, reason: "Reason {@reasons_given}" }
+}
 
+fn Model.has_approved(self, supervisor: Who, at: Int) -> Bool {
+  @open_approvals(@locks[at]).any(earlier => earlier.supervisor == supervisor)
+}
+
+fn Model.add_approval(edit self, approval: Approval, at: Int) {
+  agreed = @open_approvals(@locks[at])
   @locks[at].approvals.push((approval, @minute))
   if not agreed.is_empty() {
     @locks[at].is_on = false
@@ -232,8 +234,39 @@ fn Model.approve(edit self, by: Supervisor, at: Int) {
     @locks[at].notice = :open
     @overrides.push(at)
   }
+}
 
+fn Model.approve(edit self, by: Supervisor, at: Int) {
+  approval = @new_approval(by)
+  status = try_approve(@client(by.name), @locks[at].path(), approval.reason).status()
+  if not @locks[at].is_on or @has_approved(approval.supervisor, at) {
+    expect status == 409
+    return
+  }
+
+  @add_approval(approval, at)
   expect status == if @locks[at].is_on { 202 } else { 200 }
+}
+
+fn Model.approve_all(edit self, by: Supervisor, owner: Who, place: Place) {
+  approval = @new_approval(by)
+  reply = try_approve_all(@client(by.name), place.name, owner.id, approval.reason)
+  theirs = List
+    .filled_by(@locks.size, at => at)
+    .filter(at => @locks[at].is_on and @locks[at].owner == owner and @locks[at].place == place)
+  if theirs.all(at => @has_approved(approval.supervisor, at)) {
+    expect is_refusal(reply, 409, if theirs.is_empty() { "no_locks" } else { "already_approved" })
+    return
+  }
+
+  for at in theirs {
+    if not @has_approved(approval.supervisor, at) { @add_approval(approval, at) }
+  }
+
+  taken_off = theirs.map(at => @locks[at]).filter(lock => not lock.is_on)
+  expect records_in(reply, "overridden") == taken_off.map(lock => lock.listed(lock.overridden_by))
+  expect locks_in(reply) == @locks_on(place).filter(lock => lock.owner == owner)
+  expect reply.status() == if taken_off.size == theirs.size { 200 } else { 202 }
 }
 
 fn Model.call_off(edit self, by: Supervisor, at: Int) {
@@ -289,6 +322,7 @@ fn Model.play(edit self, step: Step) {
     :hang(owner, place, source) => @hang(owner, place, source)
     :remove(by, back) => @remove(by, @position(back))
     :approve(by, back) => @approve(by, @position(back))
+    :approve_all(by, back, place) => @approve_all(by, @locks[@position(back)].owner, place)
     :call_off(by, back) => @call_off(by, @position(back))
     :acknowledge(by, back) => @acknowledge(by, @position(back))
     :tell(by, back) => @tell(by, @position(back))
@@ -397,4 +431,33 @@ test "the server answers as the model does, whatever comes between an override a
   before: List<Step> = [:hang(:ann, :south, :hydraulic), :override(0), :override(1)]
   middle = [between[each(0..between.size)], between[each(0..between.size)]]
   compare(before + middle + [:hang(:ann, :north, :electrical)], reuses_key: true)
+}
+
+test "the server answers as the model does, whatever comes between two calls for one owner" {
+  set_time_limit(5m)
+  between: List<List<Step>> = [
+    [],
+    [:remove(:ann, 0), :hang(:ann, :north, :hydraulic)],
+    [:call_off(:sam, 0)],
+    [:call_off(:sam, 0), :approve(:sam, 0)],
+    [:approve(:sam, 0)],
+    [:wait_20_minutes],
+    [:wait_20_minutes, :call_off(:sam, 0), :approve_all(:sue, 0, :north)],
+    [:revoke_technician(:ann)],
+    [:revoke_supervisor(:sue)],
+    [:power_failure],
+  ]
+
+  // Sue has also approved Bo's lock beside Ann's two, and Ann's lock on the other turbine.
+  before: List<Step> = [
+    :hang(:bo, :north, :electrical),
+    :hang(:ann, :south, :electrical),
+    :hang(:ann, :north, :hydraulic),
+    :approve(:sue, 2),
+    :approve(:sue, 1),
+    :approve_all(:sue, 0, :north),
+  ]
+
+  middle = between[each(0..between.size)] + between[each(0..between.size)]
+  compare(before + middle + [:approve_all(:sam, 0, :north)], reuses_key: true)
 }
