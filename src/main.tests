@@ -114,7 +114,10 @@ fn repeat_every_write(sends_key: Bool) -> List<Int> {
     clients = [admin(), enrolled("Sue", "supervisor"), ann, enrolled("Olga", "operator")]
     for id in ["t1", "t2"] { add_stopped_turbine(id, ann) }
     lock_id = try_hang(ann, "t1", "electrical").text_at("id")
-    values: List<Text> = ["t1", "t2", lock_id, try_enroll("Cy", "operator").text_at("id")]
+    cy = enrolled("Cy", "technician")
+    add_stopped_turbine("t4", cy)
+    _ = hung(cy, "t4", "electrical")
+    values: List<Text> = ["t1", "t2", "t4", lock_id, id_of(cy)]
     for client in clients {
       for (method, pattern) in served_routes() {
         if method == "GET" { continue }

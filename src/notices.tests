@@ -1,10 +1,11 @@
 import tasks
 import server/scenarios {
-  TestClient, checkpoint, kill, main_host, move_clock, power_loss, set_disk_fault, start, wait,
+  TestClient, checkpoint, kill, move_clock, power_loss, set_disk_fault, start, wait,
 }
 import ./scenes {
-  add_stopped_turbine, admin, enrolled, fifty_locks, hung, is_refusal, lock_paths, try_restart,
-  record_paths, try_acknowledge, try_approve, try_hang, revoke_token, try_tell, with_server,
+  add_stopped_turbine, admin, enrolled, fifty_locks, fill_disk, hung, is_refusal, lock_paths,
+  try_restart, record_paths, try_acknowledge, try_approve, try_hang, revoke_token, try_tell,
+  with_server,
 }
 
 with scenarios
@@ -140,20 +141,12 @@ test "closing notices between pages makes no other one repeat or go missing" {
   })
 }
 
-// The journal has some space allocated ahead, so this also saves approvals until that's used up.
-fn Site.fill_disk(self) {
-  lock = hung(@bo, "t8", "hydraulic")
-  main_host().edit_disk(disk => { disk.free_bytes = 0 })
-  while try_approve(@sue, lock).status() == 202 { _ = @sue.delete("{lock}/override") }
-  expect try_approve(@sue, lock).status() == 507
-}
-
 test "on a full disk an acknowledgement works, whatever the reasons, and leaves room for locks" {
   set_time_limit(5m)
   with_site(site => {
     locks = fifty_locks(site.ann, "t1")
     for lock in locks { site.override(lock, "𠮷".repeat(2_000)) }
-    site.fill_disk()
+    fill_disk(site.sue, hung(site.bo, "t8", "hydraulic"))
     for lock in locks[1..] { expect try_acknowledge(site.ann, lock).status() == 200 }
     expect try_hang(site.bo, "t7", "electrical").status() == 201
 

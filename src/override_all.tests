@@ -1,9 +1,11 @@
 // Tests of the route that overrides all of one owner's locks on a turbine.
 import json
-import server/scenarios { Reply, TestClient, kill, move_clock, start }
+import tasks
+import server/scenarios { Reply, TestClient, kill, move_clock, power_loss, start }
 import ./scenes {
-  admin, enrolled, fifty_locks, hung, id_of, is_refusal, lock_paths, owners, record_paths,
-  revoke_token, try_approve, try_approve_all, try_restart, with_server,
+  add_stopped_turbine, admin, enrolled, fifty_locks, fill_disk, hung, id_of, is_refusal, lock_paths,
+  owners, record_paths, revoke_token, try_approve, try_approve_all, try_hang, try_restart,
+  with_server,
 }
 
 with scenarios
@@ -148,5 +150,128 @@ test "a lock that's hung after the first call stays on, until it has two approva
     third = try_approve_all(site.sue, "t7", ann_id, "Third")
     expect outcome(third) == (200, [later], [])
     expect approvals(third, 0) == ["Sam: Second", "Sue: Third"]
+  })
+}
+
+test "calling again approves a new lock, and extends no approval" {
+  with_site(site => {
+    (ann_id, early) = (id_of(site.ann), hung(site.ann, "t7", "rotor"))
+    first = try_approve_all(site.sue, "t7", ann_id, "First")
+    move_clock(20m)
+    expect is_refusal(try_approve_all(site.sue, "t7", ann_id), 409, "already_approved")
+    later = hung(site.ann, "t7", "electrical")
+    again = try_approve_all(site.sue, "t7", ann_id, "Again")
+    expect outcome(again) == (202, [], [early, later]) and pending(again) == ["Sue", "Sue"]
+    expect again.json_at("locks.0") == first.json_at("locks.0")
+
+    move_clock(10m)
+    expect outcome(try_approve_all(site.sam, "t7", ann_id)) == (202, [later], [early])
+  })
+}
+
+test "one call completes a lock's approval, gives another its first and leaves the caller's own" {
+  with_site(site => {
+    [sues, sams, neither] = sources.map(source => hung(site.ann, "t7", source)) else panic("three")
+    expect try_approve(site.sue, sues, "One").status() == 202
+    expect try_approve(site.sam, sams, "One").status() == 202
+    reply = try_approve_all(site.sam, "t7", id_of(site.ann), "All")
+    expect outcome(reply) == (202, [sues], [sams, neither]) and pending(reply) == ["Sam", "Sam"]
+    expect approvals(reply, 0) == ["Sue: One", "Sam: All"]
+    expect reply.text_at("locks.0.pending_override.approval.reason") == "One"
+    expect reply.text_at("locks.1.pending_override.approval.reason") == "All"
+  })
+}
+
+test "a bad reason is refused before a wrong role, and that before an unknown turbine or person" {
+  with_site(site => {
+    (turbine, person) = (each("t7", "t9"), if each(false, true) { id_of(site.bo) } else { "x" })
+    for reason in ["", "\u{3164}", "a".repeat(2_001)] {
+      expect try_approve_all(site.olga, turbine, person, reason).status() == 400
+    }
+
+    expect is_refusal(try_approve_all(site.olga, turbine, person), 403, "wrong_role")
+    are_known = turbine == "t7" and person != "x"
+    expect try_approve_all(site.sue, turbine, person).status() == if are_known { 409 } else { 404 }
+  })
+}
+
+test "a call for t7 leaves the owner's lock on t70 alone" {
+  with_site(site => {
+    add_stopped_turbine("t70", site.ann)
+    (here, _) = (hung(site.ann, "t7", "electrical"), hung(site.ann, "t70", "electrical"))
+    expect outcome(try_approve_all(site.sue, "t7", id_of(site.ann))) == (202, [], [here])
+    expect pending(locks_on("t70")) == [""]
+  })
+}
+
+test "whatever fails, a call is saved whole or not at all" {
+  set_time_limit(5m)
+  with_site(site => {
+    (ann_id, locks) = (id_of(site.ann), sources.map(source => hung(site.ann, "t7", source)))
+    for lock in locks[..2] { expect try_approve(site.sue, lock).status() == 202 }
+
+    // Long reasons make the change span several of the disk's blocks.
+    reply = simulate(() => try_approve_all(site.sam, "t7", ann_id, "𠮷".repeat(2_000)))
+
+    power_loss()
+    start([])
+    mine = site.ann.get("/me/locks")
+    history = record_paths(site.ann.get("/turbines/t7/history"), "items").reversed()
+    expect record_paths(mine, "notices") == history
+    if reply.end is :status(202) or not history.is_empty() {
+      expect history == locks[..2] and lock_paths(mine) == locks[2..] and pending(mine) == ["Sam"]
+    } else {
+      expect lock_paths(mine) == locks and pending(mine) == ["Sue", "Sue", ""]
+    }
+  })
+}
+
+test "of three calls that arrive together from two supervisors, one takes the locks off" {
+  with_site(site => {
+    (ann_id, locks) = (id_of(site.ann), sources.map(source => hung(site.ann, "t7", source)))
+    callers = [site.sue, site.sam, site.sue]
+    replies = simulate(only: [], () => {
+      tasks.map_index(3, at => try_approve_all(callers[at], "t7", ann_id))
+    })
+
+    expect replies.map(reply => reply.status()).sorted() == [200, 202, 409]
+    expect record_paths(site.ann.get("/me/locks"), "notices") == locks
+  })
+}
+
+test "a lock that arrives with the second call is refused or stays on, and holds up a restart" {
+  with_site(site => {
+    (ann_id, early) = (id_of(site.ann), hung(site.ann, "t7", "electrical"))
+    expect try_approve_all(site.sue, "t7", ann_id).status() == 202
+    (second, next) = simulate(only: [], () => {
+      tasks.all(
+        () => try_approve_all(site.sam, "t7", ann_id),
+        () => try_hang(site.ann, "t7", "rotor"),
+      )
+    })
+
+    expect record_paths(second, "overridden") == [early]
+    expect (next.status(), second.status(), try_restart(site.olga, "t7").status()) is (
+      201,
+      202,
+      409,
+    ) | (409, 200, 200)
+  })
+}
+
+test "a call that a full disk refuses saves nothing, and leaves room for locks" {
+  with_site(site => {
+    (ann_id, fifty) = (id_of(site.ann), fifty_locks(site.ann, "t50"))
+    (reason, is_second) = (each("Gone", "𠮷".repeat(2_000)), each(false, true))
+    if is_second {
+      expect try_approve_all(site.sue, "t50", ann_id, reason).status() == 202
+    }
+
+    before = locks_on("t50")
+    fill_disk(site.sue, hung(site.bo, "t8", "hydraulic"))
+
+    expect try_approve_all(site.sam, "t50", ann_id, reason).status() == 507
+    expect locks_on("t50").body == before.body and lock_paths(before) == fifty
+    expect try_hang(site.ann, "t7", "electrical").status() == 201
   })
 }

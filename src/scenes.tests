@@ -1,6 +1,6 @@
 // Helpers for the tests that run the real server on a simulated network, disk and clock.
 import json
-import server/scenarios { Reply, TestClient, as_user }
+import server/scenarios { Reply, TestClient, as_user, main_host }
 import ./main
 
 pub const admin_token = "the-administrators-test-token"
@@ -75,6 +75,13 @@ pub fn try_approve_all(
   reason: Str = "The owner has left the site",
 ) -> Reply {
   try_approve(client, "/turbines/{turbine}/owners/{owner_id}", reason)
+}
+
+// The journal has some space allocated ahead, so this also saves approvals until that's used up.
+pub fn fill_disk(supervisor: TestClient, lock: Str) {
+  main_host().edit_disk(disk => { disk.free_bytes = 0 })
+  while try_approve(supervisor, lock).status() == 202 { _ = supervisor.delete("{lock}/override") }
+  expect try_approve(supervisor, lock).status() == 507
 }
 
 pub fn try_acknowledge(client: TestClient, lock: Str) -> Reply {
