@@ -9,11 +9,13 @@ import web
 const admin_token = "the-administrators-test-token"
 
 data Enrolled is Json { token: Text }
-data Lock is Json { id: Text }
+data Who is Json { id: Text }
+data Lock is Json { id: Text, owner: Who }
 data Locks is Json { locks: List<Lock> }
 data Page is Json { items: List<json.RawJson>, next: Text? }
 data Record is Json { lock: Lock }
 data Notices is Json { open_notices: Int, notices: List<Record> }
+data Overrides is Json { overridden: List<Record>, locks: List<Lock> }
 
 // Starts the server, and waits until it says that it's ready.
 fn start() -> exec.Child {
@@ -83,22 +85,32 @@ fn race_locks_against_restarts(operator: web.Client) {
 }
 
 // Hangs 1,000 locks on 50 sources, with the longest names, and returns the locks' ids.
-fn fill_turbine(turbine: Str) -> List<Text> {
+fn fill_turbine(turbine: Str, first_name: Int) -> List<Text> {
   sources = List.filled_by(50, n => "s{n}".pad_end(64, 'x'))
   register(turbine, sources)
-  crew = List.filled_by(20, n => enroll(n.zero_pad(2) + "𠮷".repeat(98), "technician"))
+  crew = List.filled_by(20, n => {
+    enroll((first_name + n).zero_pad(2) + "𠮷".repeat(98), "technician")
+  })
+
   _ = with_status(200, post(crew[0], "/turbines/{turbine}/stop"))
   ids = tasks.map_index(crew.size, at => {
     sources.map(source => with_status(201, hang(crew[at], turbine, source)).parse_json<Lock>().id)
   })
 
-  _ = with_status(409, hang(enroll("One too many", "technician"), turbine, sources[0]))
+  _ = with_status(
+    409,
+    hang(enroll("One too many for {first_name}", "technician"), turbine, sources[0]),
+  )
   ids.flat_map(each_id => copy each_id)
 }
 
-fn approve_all(supervisor: web.Client, turbine: Str, ids: [Text], status: Int) {
-  // A control character is the longest that JSON writes, at six bytes.
-  body = json.object().put("reason", "a" + "\u{1}".repeat(1_999)).finish()
+// A control character is the longest that JSON writes, at six bytes.
+fn longest_reason() -> Text {
+  json.object().put("reason", "a" + "\u{1}".repeat(1_999)).finish()
+}
+
+fn approve_each(supervisor: web.Client, turbine: Str, ids: [Text], status: Int) {
+  body = longest_reason()
   for id in ids {
     _ = with_status(status, post(supervisor, "/turbines/{turbine}/locks/{id}/override", body))
   }
@@ -124,8 +136,8 @@ fn work_through_notices(sue: web.Client, sam: web.Client) {
   })
 
   for at, turbine in turbines {
-    approve_all(sue, turbine, ids[at], 202)
-    approve_all(sam, turbine, ids[at], 200)
+    approve_each(sue, turbine, ids[at], 202)
+    approve_each(sam, turbine, ids[at], 200)
   }
 
   listed = bo.get_json<Notices>("/me/locks")
@@ -146,15 +158,37 @@ fn work_through_notices(sue: web.Client, sam: web.Client) {
   _ = with_status(201, hang(bo, turbines[0], "s0"))
 }
 
+// Both supervisors call at once for each of the 20 owners of a full turbine's locks.
+fn override_by_owner(operator: web.Client, supervisors: [web.Client]) {
+  turbine = "u".repeat(64)
+  _ = fill_turbine(turbine, first_name: 20)
+  hanging = operator.get_json<Locks>("/turbines/{turbine}/locks").locks
+  for owner, locks in hanging.group_by(lock => lock.owner.id) {
+    replies = tasks
+      .map_index(2, at => {
+        post(supervisors[at], "/turbines/{turbine}/owners/{owner}/override", longest_reason())
+      })
+      .sorted_by(reply => reply.status)
+
+    first = with_status(202, replies[1]).parse_json<Overrides>()
+    second = with_status(200, replies[0]).parse_json<Overrides>()
+    if first.locks != locks or second.overridden.map(record => record.lock) != locks {
+      panic("a call didn't cover just its owner's locks")
+    }
+  }
+
+  _ = with_status(200, post(operator, "/turbines/{turbine}/restart"))
+}
+
 fn main() {
   var server = start()
   operator = enroll("Olga", "operator")
   race_locks_against_restarts(operator)
 
   turbine = "t".repeat(64)
-  ids = fill_turbine(turbine)
+  ids = fill_turbine(turbine, first_name: 0)
   (sue, sam) = (enroll("Sue", "supervisor"), enroll("Sam", "supervisor"))
-  approve_all(sue, turbine, ids, 202)
+  approve_each(sue, turbine, ids, 202)
 
   _ = exec.stop(server, :kill, 0s)
   server = start()
@@ -164,7 +198,7 @@ fn main() {
     panic("a lock is lost")
   }
 
-  approve_all(sam, turbine, ids, 200)
+  approve_each(sam, turbine, ids, 200)
   _ = with_status(200, post(operator, "/turbines/{turbine}/restart"))
   if count_items(operator, from => "/turbines/{turbine}/history?limit=200&from={from}")
       != ids.size {
@@ -176,6 +210,7 @@ fn main() {
   }
 
   work_through_notices(sue, sam)
+  override_by_owner(operator, [sue, sam])
 
   if exec.stop(server, :term, 10s) is not :exited(0) { panic("the server didn't stop cleanly") }
 }
