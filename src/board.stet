@@ -82,7 +82,21 @@ pub fn locks_of(state: State, person_id: Str) -> List<(LockKey, Lock)> {
 
 // Returns the person's locks on one turbine, oldest first.
 pub fn locks_of_on(state: State, person_id: Str, turbine_id: Str) -> List<(LockKey, Lock)> {
-  state.locks.all_with_key(it => it.owner, person_id).under(turbine_id).to_list()
+  claim every key: LockKey {
+    if key.0 == turbine_id and state.locks.row(key) is some(lock) and lock.owner == person_id {
+      result.has((key, lock))
+    }
+  }
+
+  claim every row in result {
+    row.0.0 == turbine_id and row.1.owner == person_id and state.locks.row(row.0) == some(row.1)
+  }
+
+  claim every i in 0..result.size {
+    every j in 0..i { result[i].0 != result[j].0 }
+  }
+
+  locks_on(state, turbine_id).filter(((_, lock)) => lock.owner == person_id)
 }
 
 pub fn count_open_notices(state: State, person_id: Str) -> Int {
@@ -269,6 +283,75 @@ pub fn approve(edit state: State, by: Str, now: Moment, key: LockKey, reason: Re
   }))
 }
 
+pub spec fn is_owners_lock(state: State, key: LockKey, turbine_id: Str, owner: Str) -> Bool {
+  key.0 == turbine_id and state.locks.row(key) is some(lock) and lock.owner == owner
+}
+
+// The supervisor whose approval of the lock is still open, if there is one.
+spec fn approver(state: State, key: LockKey, now: Moment) -> Text? {
+  given = try state.locks.row(key)?.approval
+  is_open = is_a(state, given.supervisor, :supervisor) and given.at <= now < given.at + 30m
+  if is_open { given.supervisor } else { none }
+}
+
+spec fn is_untouched(before: State, after: State, key: LockKey) -> Bool {
+  after.locks.row(key) == before.locks.row(key)
+    and after.released.row(key) == before.released.row(key)
+    and after.notices.row(key) == before.notices.row(key)
+}
+
+// Whether the lock has taken `given` as its first approval, or as a second that overrides it.
+spec fn has_taken(before: State, after: State, key: LockKey, given: Approval) -> Bool {
+  lock = before.locks.row(key) else return false
+  if approver(before, key, given.at) is not none and lock.approval is some(first) {
+    after.locks.row(key) is none
+      and after.released.row(key)
+        == some(Released { lock, how: :overridden(first, given), at: given.at })
+      and after.notices.row(key) is some(:open(owner, _))
+      and owner == lock.owner
+  } else {
+    after.locks.row(key) == some(Lock { ..lock, approval: given })
+  }
+}
+
+spec fn awaits(state: State, key: LockKey, by: Str, now: Moment) -> Bool {
+  not (approver(state, key, now) is some(supervisor) and supervisor == by)
+}
+
+spec fn lists_what_came_off(rows: [(LockKey, Released)], before: State, after: State) -> Bool {
+  has_each = every key: LockKey {
+    if before.locks.row(key) is not none and after.locks.row(key) is none {
+      after.released.row(key) is some(record) and rows.has((key, record))
+    }
+  }
+
+  has_each and every row in rows {
+    before.locks.row(row.0) is not none
+      and after.locks.row(row.0) is none
+      and after.released.row(row.0) == some(row.1)
+  }
+}
+
+// Returns the owner's locks on the turbine, or refuses the call to approve them all.
+pub fn find_owners_locks(
+  state: State,
+  by: Str,
+  now: Moment,
+  turbine_id: Str,
+  owner: Str,
+) -> List<(LockKey, Lock)> {
+  access.permit(state, by, :approve)
+  _ = find_turbine(state, turbine_id)
+  if not state.people.has(owner) { fail error.not_found("There's no such person.") }
+  hanging = locks_of_on(state, owner, turbine_id)
+  if hanging.is_empty() {
+    fail error.conflict("That person has no lock on the turbine.", code: "no_locks")
+  }
+
+  if hanging.all(((_, lock)) => lock.has_approval_of(by, now)) { fail already_approved() }
+  hanging
+}
+
 // Approves each of the owner's locks on the turbine, and returns the records of those that came
 // off. Each lock needs two approvals of its own, so one that was hung after the first stays on.
 pub fn approve_all(
@@ -279,22 +362,59 @@ pub fn approve_all(
   owner: Str,
   reason: Reason,
 ) -> List<(LockKey, Released)> {
-  access.permit(state, by, :approve)
-  _ = find_turbine(state, turbine_id)
-  if not state.people.has(owner) { fail error.not_found("There's no such person.") }
-  hanging = locks_of_on(state, owner, turbine_id)
-  if hanging.is_empty() {
-    fail error.conflict("That person has no lock on the turbine.", code: "no_locks")
+  // A supervisor can always make the call, if the owner has a lock there that awaits their
+  // approval. A refusal changes nothing.
+  claim succeeds
+    == (is_a(old state, by, :supervisor)
+      and (old state).turbines.row(turbine_id) is not none
+      and (old state).people.row(owner) is not none
+      and any key: LockKey {
+        is_owners_lock(old state, key, turbine_id, owner) and awaits(old state, key, by, now)
+      })
+
+  claim if fails { identical(state, old state) }
+
+  // Each of those locks gets the approval. No other lock, record or notice is touched, so the
+  // caller's own open approvals aren't extended.
+  claim if succeeds {
+    every key: LockKey {
+      if is_owners_lock(old state, key, turbine_id, owner) and awaits(old state, key, by, now) {
+        has_taken(old state, state, key, Approval { supervisor: by, reason, at: now })
+      } else {
+        is_untouched(old state, state, key)
+      }
+    }
   }
 
-  waiting = hanging.filter(((_, lock)) => {
-    not (state.open_approval(lock, now) is some(first) and first.supervisor == by)
-  })
+  claim identical(state.turbines, (old state).turbines)
+  claim identical(state.people, (old state).people)
 
-  if waiting.is_empty() { fail already_approved() }
+  // Whatever was agreed of the owner's other locks, one that nobody else has approved stays on.
+  claim every key: LockKey {
+    if (old state).locks.row(key) is some(lock) and state.locks.row(key) is none {
+      lock.approval is some(first) and first.supervisor != by
+    }
+  }
 
+  // What's returned for the reply is the record of each lock that came off, and no other.
+  claim if succeeds { lists_what_came_off(result, old state, state) }
+
+  hanging = find_owners_locks(state, by, now, turbine_id, owner)
+  spec given = Approval { supervisor: by, reason, at: now }
   var overridden = List<(LockKey, Released)>()
-  for (key, _) in waiting {
+  for done, (key, lock) in hanging {
+    invariant identical(state.people, (old state).people)
+    invariant every other: LockKey {
+      if hanging[..done].any(row => row.0 == other) and awaits(old state, other, by, now) {
+        has_taken(old state, state, other, given)
+      } else {
+        is_untouched(old state, state, other)
+      }
+    }
+
+    invariant lists_what_came_off(overridden, old state, state)
+
+    if lock.has_approval_of(by, now) { continue }
     if approve(edit state, by, now, key, reason) is :overridden(record) {
       overridden.push((key, record))
     }

@@ -4,7 +4,7 @@ import server/http { Request, Response, SignedIn }
 import server/verbs { Verbs }
 import ./board
 import ./lapses
-import ./state { write_board, NewReason }
+import ./state { write_board, NewReason, Reason, State, LockKey }
 import ./views { LockView, ReleasedView }
 
 pub fn add_routes(edit router: http.Router<Text>) {
@@ -34,6 +34,26 @@ fn approve(
 
 data Overrides is Json { overridden: List<ReleasedView>, locks: List<LockView> }
 
+fn answer_all(
+  edit state: State,
+  by: Str,
+  now: Moment,
+  turbine: Str,
+  owner: Str,
+  reason: Reason,
+) -> Response {
+  // A supervisor gets 200 exactly when none of the owner's locks is left on the turbine.
+  claim if succeeds {
+    is_clear = every key: LockKey { not board.is_owners_lock(state, key, turbine, owner) }
+    result.status == if is_clear { 200 } else { 202 }
+  }
+
+  records = board.approve_all(edit state, by, now, turbine, owner, reason)
+  overridden = records.map(((key, record)) => views.released(state, key, record))
+  locks = views.hanging_locks(state, board.locks_of_on(state, owner, turbine))
+  http.json_of(if locks.is_empty() { 200 } else { 202 }, Overrides { overridden, locks })
+}
+
 fn approve_all(
   caller: SignedIn<Text>,
   request: Request,
@@ -42,10 +62,7 @@ fn approve_all(
   new: NewApproval,
 ) -> Response {
   write_board(request, caller, (state, tx) => {
-    records = board.approve_all(edit state, tx.user_id, tx.now, turbine, person, new.reason)
-    overridden = records.map(((key, record)) => views.released(state, key, record))
-    locks = views.hanging_locks(state, board.locks_of_on(state, person, turbine))
-    http.json_of(if locks.is_empty() { 200 } else { 202 }, Overrides { overridden, locks })
+    answer_all(edit state, tx.user_id, tx.now, turbine, person, new.reason)
   })
 }
 
