@@ -53,11 +53,14 @@ Every route but `GET /healthz` needs a bearer token. A person is a `technician`,
 | `DELETE /turbines/:turbine/locks/:id` | its owner | Removes the lock |
 | `POST /turbines/:turbine/locks/:id/override` `{reason}` | supervisor | The first approval gets 202. A different supervisor's, within 30 minutes, takes the lock off (200) |
 | `DELETE /turbines/:turbine/locks/:id/override` | supervisor | Calls off a half-approved override |
+| `POST /turbines/:turbine/owners/:person/override` `{reason}` | supervisor | Approves each of that person's locks on the turbine, as the route for one lock would. `overridden` has the records of those that came off, and `locks` those that still hang. It gets 200 if none does, and otherwise 202 |
 | `GET /notices` | anyone | Lists the site's open notices in pages, oldest override first |
 | `POST /turbines/:turbine/locks/:id/acknowledge` | its owner | Closes the notice of an overridden lock, and shows its record |
 | `POST /turbines/:turbine/locks/:id/told` `{note}` | supervisor | Closes the notice of a revoked owner, with a note of how they were told |
 | `POST /turbines/:turbine/restart` | operator | Grants a restart (200), or refuses with 409 `locks_remain` and the `locks` |
 | `GET /turbines/:turbine/history` | anyone | Lists the locks that have come off, with any approvals, in pages |
+
+Each lock needs two approvals of its own. So if an owner hangs a lock between two supervisors' calls for all of their locks, the second call takes off the others and gets 202, and that lock stays on until a different supervisor approves it too.
 
 A notice is shown as its lock's history record, whose `notice` is `{"status":"open"}` or `{"status":"closed","by":{id,name},"at":…}`, with a `note` if a supervisor closed it. A removed lock's record has no `notice`.
 
@@ -80,21 +83,23 @@ An error is `{"error": CODE, "message": …}`. A page is `{"items": […], "next
 - Anyone who is enrolled and not revoked can report a stop. It changes only that turbine's status and who set it when, and a second report changes nothing.
 - An operator's restart of a stopped turbine is granted exactly when it has no lock. A grant touches no lock and no other turbine, and a refusal changes nothing.
 - An owner can always remove their lock. A supervisor can always approve unless their own approval is open, and a second one in time always completes the override. An approval is saved with the reason that was given. None of these touches another lock or a turbine.
+- A supervisor can always approve all of a person's locks on a turbine, unless there are none or their own approval is open on each. Each lock gets that approval with its reason, and comes off, with its own record and notice, exactly when a different supervisor's was open on that very lock. The call doesn't extend the caller's open approvals, and touches nobody else's lock and none on another turbine. A refusal changes nothing. The order of the refusals is only tested.
 - A supervisor can always call off the override of a lock that's still on. That drops the lock's approval, and changes nothing else.
 - An owner who isn't revoked can always acknowledge their open notice, and a supervisor can always close a revoked owner's, with the note that was given. Either closes that one notice, and changes nothing else. The order of the refusals is only tested.
 - A lapse drops an approval exactly when it's out of time, and leaves the lock on. That the server finds those approvals each second (src/lapses.stet) is only tested.
 
 **Proved of replies:**
 - A restart is answered with 200 exactly when it's granted. An operator whose stopped turbine has locks gets a 409, whose JSON shows every lock on that turbine with its owner's id and name, and no other lock. Its message has each of those names (src/restarts.stet). That the message names nobody else is only tested.
+- A call for all of an owner's locks gets 200 only if none of them is left on that turbine, and otherwise 202, unless it's refused (src/overrides.stet). The two lists in its reply, their order and the order of its notices are only tested.
 - The view of a turbine has its saved status. The view of a hanging lock has its saved approval, unless that supervisor is revoked, so it hides none that could be completed.
 - The view of an overridden lock has both supervisors and their reasons, and says that its notice is open, or else who closed it, when and with what note (src/views.stet). A removed lock's has no notice. Which records are on a page of the history or in a list of notices, their order and `open_notices` are only tested.
 - The list that's built for `GET /me/locks` has every hanging lock of that person's, and no other lock (src/locks.stet). Its order is only tested.
 - How a turbine, a lock or a record is shown, and whether the board accepts a request or why not, doesn't depend on anyone's token (src/privacy.stet). The routes for people, the handlers and the log are only tested for that.
 
-**Where the proofs stop.** They take the store's word that changes happen one at a time and that its tables work, sign-in's word for who is calling, and the clock's for the time. "Accepted" and "always" are about the decision, so a lock may still be over its technician's rate limit, and the store may still fail to save a change. They also leave out a call that panics, as it would if the store gave an id twice. That each handler passes on the caller, turbine, lock, reason and note that it was sent is only tested.
+**Where the proofs stop.** They take the store's word that changes happen one at a time and that its tables work, sign-in's word for who is calling, and the clock's for the time. "Accepted" and "always" are about the decision, so a lock may still be over its technician's rate limit, and the store may still fail to save a change. They also leave out a call that panics, as it would if the store gave an id twice. That each handler passes on the caller, turbine, lock, owner, reason and note that it was sent is only tested.
 
 **Checked by the compiler:** only src/state.stet can call `database.write`, only src/lapses.stet and src/upgrade.stet can call `database.change`, and no code can run the library's jobs or use `act_for` to take someone's name (package.stet). That no route replays an old answer is only tested.
 
 **Checked at run time:** that only the administrator enrolls or revokes people and adds turbines or sources, that a new lock doesn't have the id of an old one, and that a new name, reason or note has a letter that isn't invisible.
 
-**Only tested:** sign-in and revocation, that a name is enrolled once, the rate limit on locks, the other HTTP replies, working on a full disk, and that a lock, override, acknowledgement, call-off or revocation that got its reply survives crashes, power failures and a bad disk. The tests race locks against restarts and closings against each other, in simulation and on the built server, and in simulation an override against its owner's next lock. They upgrade a data folder that the earlier build wrote (test/before-notices/). They also compare the server with a plain model, through revocations and repeated idempotency keys, down to the supervisors, reasons and notices in the history. That lists and locks get no slower as the history grows was only measured by hand.
+**Only tested:** sign-in and revocation, that a name is enrolled once, the rate limit on locks, the other HTTP replies, working on a full disk, that a crash saves all of a call for an owner's locks or none of it, and that a lock, override, acknowledgement, call-off or revocation that got its reply survives crashes, power failures and a bad disk. The tests race locks against restarts, closings against each other and supervisors' calls for one owner against each other, in simulation and on the built server, and in simulation an override against its owner's next lock. They upgrade a data folder that the earlier build wrote (test/before-notices/). They also compare the server with a plain model, through revocations and repeated idempotency keys, down to the supervisors, reasons and notices in the history. That lists and locks get no slower as the history grows was only measured by hand.
