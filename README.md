@@ -82,21 +82,30 @@ An error is `{"error": CODE, "message": …}`. A page is `{"items": […], "next
 - A technician's lock on a source of a stopped turbine is accepted, unless they have an open notice, theirs is already on that source or the turbine has 1,000. It changes nothing else. With an open notice they're refused for that, even if the turbine is running.
 - Anyone who is enrolled and not revoked can report a stop. It changes only that turbine's status and who set it when, and a second report changes nothing.
 - An operator's restart of a stopped turbine is granted exactly when it has no lock. A grant touches no lock and no other turbine, and a refusal changes nothing.
-- An owner can always remove their lock. A supervisor can always approve unless their own approval is open, and a second one in time always completes the override. An approval is saved with the reason that was given. None of these touches another lock or a turbine.
-- A supervisor can always approve all of a person's locks on a turbine, unless there are none or their own approval is open on each. Each lock gets that approval with its reason, and comes off, with its own record and notice, exactly when a different supervisor's was open on that very lock. The call doesn't extend the caller's open approvals, and touches nobody else's lock and none on another turbine. A refusal changes nothing. The order of the refusals is only tested.
+- An owner who can sign in can always remove their lock. A supervisor can always approve a lock, unless their own approval of it is open. A second supervisor who is in time always completes the override, unless the first has been revoked. An approval is saved with the reason that was given. None of these touches another lock or a turbine.
+- A supervisor can always approve all of a person's locks on a turbine, unless there are none or their own approval is open on each. A lock on which a different supervisor's approval is open comes off, with its own record and notice. One with the caller's own open approval is left as it is. Any other stays on, with this approval and its reason as its first. The call touches nobody else's lock and none on another turbine, and a refusal changes nothing.
 - A supervisor can always call off the override of a lock that's still on. That drops the lock's approval, and changes nothing else.
-- An owner who isn't revoked can always acknowledge their open notice, and a supervisor can always close a revoked owner's, with the note that was given. Either closes that one notice, and changes nothing else. The order of the refusals is only tested.
+- An owner who isn't revoked can always acknowledge their open notice, and a supervisor can always close a revoked owner's, with the note that was given. Either closes that one notice, and changes nothing else.
 - A lapse drops an approval exactly when it's out of time, and leaves the lock on. That the server finds those approvals each second (src/lapses.stet) is only tested.
 
 **Proved of replies:**
 - A restart is answered with 200 exactly when it's granted. An operator whose stopped turbine has locks gets a 409, whose JSON shows every lock on that turbine with its owner's id and name, and no other lock. Its message has each of those names (src/restarts.stet). That the message names nobody else is only tested.
-- A call for all of an owner's locks gets 200 only if none of them is left on that turbine, and otherwise 202, unless it's refused (src/overrides.stet). The two lists in its reply, their order and the order of its notices are only tested.
-- The view of a turbine has its saved status. The view of a hanging lock has its saved approval, unless that supervisor is revoked, so it hides none that could be completed.
-- The view of an overridden lock has both supervisors and their reasons, and says that its notice is open, or else who closed it, when and with what note (src/views.stet). A removed lock's has no notice. Which records are on a page of the history or in a list of notices, their order and `open_notices` are only tested.
-- The list that's built for `GET /me/locks` has every hanging lock of that person's, and no other lock (src/locks.stet). Its order is only tested.
-- How a turbine, a lock or a record is shown, and whether the board accepts a request or why not, doesn't depend on anyone's token (src/privacy.stet). The routes for people, the handlers and the log are only tested for that.
+- A call for all of an owner's locks that isn't refused gets 200 if none of them is left on that turbine, and 202 if any is (src/overrides.stet).
+- The list that's built for `GET /me/locks` has every hanging lock of that person's, and no other lock (src/locks.stet).
 
-**Where the proofs stop.** They take the store's word that changes happen one at a time and that its tables work, sign-in's word for who is calling, and the clock's for the time. "Accepted" and "always" are about the decision, so a lock may still be over its technician's rate limit, and the store may still fail to save a change. They also leave out a call that panics, as it would if the store gave an id twice. That each handler passes on the caller, turbine, lock, owner, reason and note that it was sent is only tested.
+**Proved of how one turbine, lock or record is shown** (src/views.stet):
+- A turbine is shown with its saved status.
+- A hanging lock is shown with its saved approval, unless that supervisor is revoked. That a list of locks keeps each one's `pending_override` is only tested.
+- An overridden lock is shown with both supervisors and their reasons. Its notice is shown as open, or else with who closed it, when and with what note. A removed lock has no notice.
+- None of these gives away anything about anyone's token, and nor do the errors from the checks in src/board.stet (src/privacy.stet). That the rest of what's sent or logged gives none away is only tested, including the `locks_remain` and `notice_open` refusals.
+
+**Where the proofs stop:**
+- A person means one enrollment. Someone who is enrolled twice counts as two people, and a technician who is revoked and enrolled again isn't held up by their old notices.
+- An approval means a request that arrived while the lock hung, and not that the supervisor saw that lock. A call for all of an owner's locks names none, so one that's late or resent can approve a lock that was hung since, and take it off if another supervisor has approved it.
+- "Accepted" and "always" are about the decision. A lock may still be over its technician's rate limit, and the store may still fail to save a change.
+- It's only tested that each route passes on the caller, turbine, source, lock, owner, reason and note that it was sent, and sends back what was decided.
+- Apart from the two lists of locks above, in a refused restart and in `GET /me/locks`, what a list holds is only tested. That includes `GET /turbines/:turbine/locks`, the history, the notices and the reply to a call for all of an owner's locks. So are `open_notices`, the order of every list and the order of refusals.
+- The proofs take the store's word that changes happen one at a time and that its tables work, sign-in's word for who is calling, and the clock's for the time. They leave out a call that panics, as it would if the store gave an id twice.
 
 **Checked by the compiler:** only src/state.stet can call `database.write`, only src/lapses.stet and src/upgrade.stet can call `database.change`, and no code can run the library's jobs or use `act_for` to take someone's name (package.stet). That no route replays an old answer is only tested.
 
