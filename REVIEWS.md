@@ -1,5 +1,31 @@
 # Reviews
 
+## 2027-01-06, at 89566d6
+
+**One small bug,** in names. This review looked where the one below didn't.
+
+### The bug
+**A Turkish name can be enrolled twice, in two cases.**
+- Input: the administrator sends `POST /people` with `{"name":"Ayşe Yılmaz","role":"supervisor"}`, and then with `"AYŞE YILMAZ"`.
+- Right answer: 409 `name_taken` for the second. NOTES.md says that two people who aren't revoked can't have the same name, ignoring case. This is one name in capitals, and not the look-alike that the owner allowed.
+- What it did: both got 201. The two tokens then overrode a lock (202, 200), and a restart was granted. "Ali Demir" and "ALİ DEMİR" both got 201 too, as did "İpek Kaya" and "ipek kaya".
+- It's small, since it takes a slip by the administrator, whom README.md tells to enroll each person once. The other 1,493 small letters that were tried all matched their capitals.
+
+### What was tried
+- Raw HTTP: pipelined, chunked and cut-off requests, two tokens, other methods, encoded paths, odd idempotency keys and a revocation in the middle of a body. 20,000 bad tokens from the crew's address, a changed `ADMIN_TOKEN`, and a log that nobody reads. A token that was sent in a path, a query, a header or a body never reached the log.
+- The 30 minutes on the real clock, across a kill. A second approval got 200 half a second before the end, and 202 just after. 10,000 approvals that ran out together all stopped showing within 3 s.
+- 30 kills and SIGTERMs under eight writers, while the data was rewritten and grew to 267 MB. None of 40,365 locks was lost. Each data file deleted in turn, writes that fail and then recover, and restarts with memory full.
+- An upgrade of 20,000 old overrides, after seven starts that were killed. Each got one notice, in order.
+- A million removed locks took 100 MB, started in 1.1 s and slowed no timed request by more than 0.5 ms. Sixteen callers at once got a 13 MB refusal of a restart, which held up a lock for 0.6 s at most. A 124 MB `/me/locks` came whole.
+- In simulation, clocks from 1966 to 2037 with power failures, and a stop, a removal, a call-off and a revocation with the largest rows on a full disk.
+
+### For the owner to decide, worst first
+1. **A resent stop can mark a running turbine as stopped, and it then takes locks.** Ann reports a stop, and Olga's restart is granted. Ann's client resends the stop under the same idempotency key. It gets 200, the board shows a new stop in Ann's name, and Bo's lock gets 201. This follows from "a retry counts as a new request", but that decision names only restarts and approvals. Should a stop name the restart that it follows?
+2. **The next stop erases who restarted a turbine.** NOTES.md says that only the latest is shown, but a stop is the first thing that a crew would report after an accident. No route then shows the restart. The log has its time, but names the operator only by 16 digits of their token's hash, which no route shows. Should restarts be kept in the history?
+3. **A name with a blank that Unicode counts as neither a space nor ignorable is a new name.** "Al C" got 201 again with a Braille blank (U+2800) at its end. The owner allowed names that look alike, but NOTES.md also says that invisible characters are ignored. Which is this?
+
+One surprise hurts nobody: an `ADMIN_TOKEN` that starts with a space or ends in a newline is accepted at the start, but the administrator then gets 401.
+
 ## 2027-01-06, at def1940
 
 **No bug found.** The gaps below are for the owner to decide.
