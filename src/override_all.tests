@@ -153,6 +153,20 @@ test "a lock that's hung after the first call stays on, until it has two approva
   })
 }
 
+test "a resent call leaves alone a lock that was hung after it was first sent" {
+  with_site(site => {
+    (ann_id, a) = (id_of(site.ann), hung(site.ann, "t7", "rotor"))
+    expect try_approve_all(site.sue, "t7", ann_id).status() == 202
+    b = hung(site.ann, "t7", "hydraulic")
+    expect outcome(try_approve_all(site.sam, "t7", ann_id)) == (202, [a], [b])
+
+    resent = try_approve_all(site.sue, "t7", ann_id)
+    expect lock_paths(locks_on("t7")) == [b] and pending(locks_on("t7")) == ["Sam"]
+    expect is_refusal(resent, 409, "no_locks")
+    expect is_refusal(try_restart(site.olga, "t7"), 409, "locks_remain")
+  })
+}
+
 test "calling again approves a new lock, and extends no approval" {
   with_site(site => {
     (ann_id, early) = (id_of(site.ann), hung(site.ann, "t7", "rotor"))
