@@ -1,0 +1,123 @@
+// A request may arrive late, or many times. These tests draw such histories, and check that no
+// request acts on what happened after it was written.
+import server/scenarios { TestClient, kill, start }
+import ./scenes { add_stopped_turbine, admin, enrolled, id_of, lock_paths, with_server }
+
+with scenarios
+
+type Supervisor = sue | sam
+type Source = electrical | hydraulic
+
+// A request for one lock is for the oldest that hangs.
+type Ask =
+  | hang(Source)
+  | remove
+  | approve(Supervisor)
+  | approve_all(Supervisor)
+  | call_off(Supervisor)
+
+type Step =
+  | send(Ask)
+  | hold(Ask)   // It's written now, and arrives only when it's resent.
+  | resend(u8)  // any request that has been written
+  | crash
+
+// A request, and the locks that its sender could see as they wrote it.
+data Written { by: TestClient, method: Text, path: Text, body: Text, locks: List<Text> }
+
+type Site { ann: TestClient, supervisors: List<TestClient>, written: List<Written> = [] }
+
+// Each hanging lock's path, and all that the board shows of it.
+fn hanging() -> Map<Text, Text> {
+  reply = admin().get("/turbines/t1/locks")
+  var shown = Map<Text, Text>()
+  for at, path in lock_paths(reply) { shown[path] = reply.json_at("locks.{at}") }
+  shown
+}
+
+fn Site.write(edit self, ask: Ask) -> Written {
+  locks = hanging().keys()
+  oldest: Text = locks.first() else "/turbines/t1/locks/none"
+  reason = `{"reason":"Ann went home"}`
+  (by, method, path, body): (TestClient, Text, Text, Text) = match ask {
+    :hang(source) => (@ann, "POST", "/turbines/t1/locks", "\{\"source\":\"{source.name}\"}")
+    :remove => (@ann, "DELETE", oldest, "")
+    :approve(who) => (@supervisors[Int(who)], "POST", "{oldest}/override", reason)
+    :approve_all(who) =>
+      (@supervisors[Int(who)], "POST", "/turbines/t1/owners/{id_of(@ann)}/override", reason)
+    :call_off(who) => (@supervisors[Int(who)], "DELETE", "{oldest}/override", "")
+  }
+
+  request = Written { by, method, path, body, locks }
+  @written.push(request)
+  request
+}
+
+fn Site.deliver(self, request: Written) {
+  before = hanging()
+  _ = request.by.call(request.method, request.path, request.body)
+  after = hanging()
+  for path, shown in before {
+    if not request.locks.has(path) { expect after.get(path) == some(shown) }
+  }
+
+  // So that Ann can lock out again.
+  for path, _ in before {
+    if not after.has(path) { _ = @ann.post("{path}/acknowledge", "") }
+  }
+}
+
+// Plays the steps, and then sends every request once more.
+fn play(steps: [Step]) {
+  with_server(() => {
+    var site = Site {
+      ann: enrolled("Ann", "technician"),
+      supervisors: Supervisor.all.map(who => enrolled(who.name, "supervisor")),
+    }
+
+    add_stopped_turbine("t1", site.ann)
+    site.deliver(site.write(:hang(:electrical)))
+    for step in steps {
+      match step {
+        :send(ask) => site.deliver(site.write(ask))
+        :hold(ask) => _ = site.write(ask)
+        :resend(n) => site.deliver(site.written[Int(n) % site.written.size])
+        :crash => {
+          kill()
+          start([])
+        }
+      }
+    }
+
+    for request in site.written { site.deliver(request) }
+  })
+}
+
+test "however late or often a request arrives, it leaves alone what came after it was written" (
+  steps: List<Step>,
+) {
+  set_time_limit(5m)
+  play(steps)
+}
+
+// Few histories are drawn, so this makes sure that each kind of request meets each later event.
+test "each kind of request leaves alone each kind of thing that came after it was written" {
+  set_time_limit(5m)
+  asks: List<Ask> = [
+    :hang(:hydraulic),
+    :remove,
+    :approve(:sue),
+    :approve_all(:sue),
+    :call_off(:sue),
+  ]
+  later: List<List<Ask>> = [
+    [:hang(:hydraulic)],
+    [:hang(:hydraulic), :approve_all(:sam)],
+    [:remove, :hang(:electrical), :approve(:sam)],
+    [:approve_all(:sue), :approve_all(:sam), :hang(:electrical)],
+  ]
+
+  ask = asks[each(0..asks.size)]
+  first: List<Step> = [if each(false, true) { :send(ask) } else { :hold(ask) }]
+  play(first + later[each(0..later.size)].map(next => Step.send(next)))
+}
