@@ -3,7 +3,6 @@
 ## Open questions
 1. **Should the second call to override all of an owner's locks take off one that was hung after the first call?** The ticket says that all of them come off, but rules 2 and 4 and SPEC.md forbid that, so they win. That lock stays on, with the second supervisor's approval as its first, and the others come off. The same goes for a lock whose approval was called off.
 2. **What status does a call get that takes off only some of the owner's locks?** The ticket doesn't say. It gets 202, so that 200 always means that none of them is left on that turbine.
-3. **Should that call name the locks that the supervisor saw?** It has only a reason, so it approves whichever hang when it arrives. One that's late or resent can thus approve a lock that its sender hasn't seen, which still takes a second supervisor.
 
 ## Rules that must always hold
 1. A turbine is never restarted while anyone's lock is on any of its sources, and a refusal names everyone whose lock remains.
@@ -22,6 +21,7 @@
 14. A call to override all of my locks on a turbine is saved whole or not at all, even if the server crashes.
 15. That call never touches anyone else's lock, or a lock on another turbine.
 16. Each lock that it takes off gets its own record and its own notice.
+17. My approval counts only for a lock that I named, however late or often my request arrives.
 
 ## Other rules
 - A technician has at most one lock on each source. A second gets 409 `already_locked`.
@@ -31,9 +31,9 @@
 - A first approval also lapses if its supervisor is revoked, or if the clock is set back by over a minute, to before it was given. The next approval is then a first one.
 - An approval stops counting as soon as it's out of time. The board shows it until that's saved, about a second later, and from then on no change of the clock opens it again.
 - Approving again while your own approval is open gets 409 `already_approved`, and doesn't extend it.
-- A call to override all of an owner's locks on a turbine approves each of them, as the route for one lock would, and an approval is worth the same whichever route gave it. Where the caller's own approval is already open, that keeps its reason and its time. The owner may be revoked.
-- That call is refused in this order: 400 for a bad reason; 403 `wrong_role`; 404 for an unknown turbine or person; 409 `no_locks`; 409 `already_approved` if the caller's approval is open on all of them. A refusal changes nothing.
-- Both lists in its reply, and the notices that it opens, are in the order that the locks were hung.
+- A call to override all of an owner's locks on a turbine names 1 to 50 different ids, which may be any text. It approves each that is a lock of that owner's on that turbine, as the route for one lock would, and ignores the rest. An approval is worth the same whichever route gave it. Where the caller's own approval is already open, that keeps its reason and its time. The owner may be revoked.
+- That call is refused in this order: 400 for a bad reason or list; 403 `wrong_role`; 404 for an unknown turbine or person; 409 `no_locks` if it names none of the owner's locks there; 409 `already_approved` if the caller's approval is open on all of those that it names. A refusal changes nothing.
+- Both lists in its reply, and the notices that it opens, are in the order that the locks were hung, whatever order it named them in.
 - The history shows only the approvals that took a lock off, and starts with the lock that was hung last. It's never trimmed. A turbine shows only its latest stop or restart.
 - Every completed override opens one notice for the lock's owner, and nothing else does. That includes overrides from before there were notices. A notice never expires, and reading it doesn't close it.
 - Notices are listed in the order that their overrides were saved, and my locks in the order that they were hung, whatever the clock said. Overrides from before there were notices come first, by their dates.

@@ -332,44 +332,52 @@ spec fn lists_what_came_off(rows: [(LockKey, Released)], before: State, after: S
   }
 }
 
-// Returns the owner's locks on the turbine, or refuses the call to approve them all.
-pub fn find_owners_locks(
+// Returns those of the owner's locks on the turbine that are named, oldest first, or refuses the
+// call to approve them.
+pub fn find_named_locks(
   state: State,
   by: Str,
   now: Moment,
   turbine_id: Str,
   owner: Str,
+  named: [Text],
 ) -> List<(LockKey, Lock)> {
   access.permit(state, by, :approve)
   _ = find_turbine(state, turbine_id)
   if not state.people.has(owner) { fail error.not_found("There's no such person.") }
-  hanging = locks_of_on(state, owner, turbine_id)
+  hanging = locks_of_on(state, owner, turbine_id).filter(((key, _)) => named.has(key.1))
   if hanging.is_empty() {
-    fail error.conflict("That person has no lock on the turbine.", code: "no_locks")
+    fail error.conflict(
+      "None of the named locks hangs on the turbine as that person's. They may have others.",
+      code: "no_locks",
+    )
   }
 
   if hanging.all(((_, lock)) => lock.has_approval_of(by, now)) { fail already_approved() }
   hanging
 }
 
-// Approves each of the owner's locks on the turbine, and returns the records of those that came
-// off. Each lock needs two approvals of its own, so one that was hung after the first stays on.
+// Approves each of the owner's locks on the turbine whose id is in `named`, and returns the records
+// of those that came off. Each lock needs two approvals of its own.
 pub fn approve_all(
   edit state: State,
   by: Str,
   now: Moment,
   turbine_id: Str,
   owner: Str,
+  named: [Text],
   reason: Reason,
 ) -> List<(LockKey, Released)> {
-  // A supervisor can always make the call, if the owner has a lock there that awaits their
-  // approval. A refusal changes nothing.
+  // A supervisor can always make the call, if it names a lock of the owner's there that awaits
+  // their approval. A refusal changes nothing.
   claim succeeds
     == (is_a(old state, by, :supervisor)
       and (old state).turbines.row(turbine_id) is not none
       and (old state).people.row(owner) is not none
       and any key: LockKey {
-        is_owners_lock(old state, key, turbine_id, owner) and awaits(old state, key, by, now)
+        named.has(key.1)
+          and is_owners_lock(old state, key, turbine_id, owner)
+          and awaits(old state, key, by, now)
       })
 
   claim if fails { identical(state, old state) }
@@ -378,7 +386,9 @@ pub fn approve_all(
   // caller's own open approvals aren't extended.
   claim if succeeds {
     every key: LockKey {
-      if is_owners_lock(old state, key, turbine_id, owner) and awaits(old state, key, by, now) {
+      if named.has(key.1)
+          and is_owners_lock(old state, key, turbine_id, owner)
+          and awaits(old state, key, by, now) {
         has_taken(old state, state, key, Approval { supervisor: by, reason, at: now })
       } else {
         is_untouched(old state, state, key)
@@ -388,6 +398,11 @@ pub fn approve_all(
 
   claim identical(state.turbines, (old state).turbines)
   claim identical(state.people, (old state).people)
+
+  // However late the call arrives, it does nothing to a lock that it doesn't name.
+  claim every key: LockKey {
+    if not named.has(key.1) { is_untouched(old state, state, key) }
+  }
 
   // Whatever was agreed of the owner's other locks, one that nobody else has approved stays on.
   claim every key: LockKey {
@@ -399,7 +414,7 @@ pub fn approve_all(
   // What's returned for the reply is the record of each lock that came off, and no other.
   claim if succeeds { lists_what_came_off(result, old state, state) }
 
-  hanging = find_owners_locks(state, by, now, turbine_id, owner)
+  hanging = find_named_locks(state, by, now, turbine_id, owner, named)
   spec given = Approval { supervisor: by, reason, at: now }
   var overridden = List<(LockKey, Released)>()
   for done, (key, lock) in hanging {

@@ -5,7 +5,7 @@ import server/request_search
 import server/scenarios { Reply, fill_in_path, power_loss, served_routes, start }
 import ./scenes {
   add_stopped_turbine, admin, enrolled, hung, owners, try_approve, try_enroll, try_hang,
-  try_restart, with_server, revoke_token, try_acknowledge, try_tell, id_of, try_approve_all,
+  try_restart, with_server, revoke_token, try_acknowledge, try_tell, id_of, try_approve_all, naming,
 }
 
 with scenarios
@@ -100,7 +100,7 @@ test "when a call-off and a second approval arrive together, the replies agree w
 
 // Makes every kind of write twice, as every kind of caller, and returns the statuses.
 fn repeat_every_write(sends_key: Bool) -> List<Int> {
-  bodies: List<Text> = [
+  fixed_bodies: List<Text> = [
     `{"name":"Bo","role":"technician"}`,
     `{"id":"t3","sources":["electrical"]}`,
     `{"source":"yaw"}`,
@@ -116,7 +116,7 @@ fn repeat_every_write(sends_key: Bool) -> List<Int> {
     lock_id = try_hang(ann, "t1", "electrical").text_at("id")
     cy = enrolled("Cy", "technician")
     add_stopped_turbine("t4", cy)
-    _ = hung(cy, "t4", "electrical")
+    bodies = fixed_bodies + [naming([hung(cy, "t4", "electrical")])]
     values: List<Text> = ["t1", "t2", "t4", lock_id, id_of(cy)]
     for client in clients {
       for (method, pattern) in served_routes() {
@@ -159,8 +159,7 @@ fn set_up_crew(name: Str) -> Customer {
   _ = try_restart(operator, turbine)
   _ = technician.post("/turbines/{turbine}/stop", "")
   _ = try_approve(first, hung(technician, turbine, "electrical"))
-  _ = hung(technician, turbine, "yaw")
-  _ = try_approve_all(first, turbine, id_of(technician))
+  _ = try_approve_all(first, turbine, id_of(technician), [hung(technician, turbine, "yaw")])
 
   locks = "/turbines/:turbine/locks"
   overriding = "POST DELETE {locks}/:id/override"

@@ -23,7 +23,8 @@ type Step =
   | hang(Technician, Place, Source)
   | remove(Technician, Recent)
   | approve(Supervisor, Recent)
-  | approve_all(Supervisor, Recent, Place)  // for that lock's owner, who may be revoked
+  | approve_all(Supervisor, Recent, Place)           // for that lock's owner, who may be revoked
+  | approve_some(Supervisor, Recent, Place, Recent)  // the same, but naming only up to that lock
   | call_off(Supervisor, Recent)
   | acknowledge(Technician, Recent)
   | tell(Supervisor, Recent)
@@ -248,11 +249,14 @@ fn Model.approve(edit self, by: Supervisor, at: Int) {
   expect status == if @locks[at].is_on { 202 } else { 200 }
 }
 
-fn Model.approve_all(edit self, by: Supervisor, owner: Who, place: Place) {
+// The call names the 50 locks up to `last`, newest first, whoever's they are and wherever they
+// hung.
+fn Model.approve_all(edit self, by: Supervisor, owner: Who, place: Place, last: Int) {
   approval = @new_approval(by)
-  reply = try_approve_all(@client(by.name), place.name, owner.id, approval.reason)
-  theirs = List
-    .filled_by(@locks.size, at => at)
+  named = List.filled_by(min(last + 1, 50), back => last - back)
+  ids = named.map(at => @locks[at].id)
+  reply = try_approve_all(@client(by.name), place.name, owner.id, ids, approval.reason)
+  theirs = named.sorted()
     .filter(at => @locks[at].is_on and @locks[at].owner == owner and @locks[at].place == place)
   if theirs.all(at => @has_approved(approval.supervisor, at)) {
     expect is_refusal(reply, 409, if theirs.is_empty() { "no_locks" } else { "already_approved" })
@@ -265,8 +269,9 @@ fn Model.approve_all(edit self, by: Supervisor, owner: Who, place: Place) {
 
   taken_off = theirs.map(at => @locks[at]).filter(lock => not lock.is_on)
   expect records_in(reply, "overridden") == taken_off.map(lock => lock.listed(lock.overridden_by))
-  expect locks_in(reply) == @locks_on(place).filter(lock => lock.owner == owner)
-  expect reply.status() == if taken_off.size == theirs.size { 200 } else { 202 }
+  left = @locks_on(place).filter(lock => lock.owner == owner)
+  expect locks_in(reply) == left
+  expect reply.status() == if left.is_empty() { 200 } else { 202 }
 }
 
 fn Model.call_off(edit self, by: Supervisor, at: Int) {
@@ -322,7 +327,10 @@ fn Model.play(edit self, step: Step) {
     :hang(owner, place, source) => @hang(owner, place, source)
     :remove(by, back) => @remove(by, @position(back))
     :approve(by, back) => @approve(by, @position(back))
-    :approve_all(by, back, place) => @approve_all(by, @locks[@position(back)].owner, place)
+    :approve_all(by, back, place) =>
+      @approve_all(by, @locks[@position(back)].owner, place, @position(0))
+    :approve_some(by, back, place, last) =>
+      @approve_all(by, @locks[@position(back)].owner, place, @position(last))
     :call_off(by, back) => @call_off(by, @position(back))
     :acknowledge(by, back) => @acknowledge(by, @position(back))
     :tell(by, back) => @tell(by, @position(back))
@@ -441,6 +449,7 @@ test "the server answers as the model does, whatever comes between two calls for
     [:call_off(:sam, 0)],
     [:call_off(:sam, 0), :approve(:sam, 0)],
     [:approve(:sam, 0)],
+    [:approve_some(:sam, 0, :north, 1)],
     [:wait_20_minutes],
     [:wait_20_minutes, :call_off(:sam, 0), :approve_all(:sue, 0, :north)],
     [:revoke_technician(:ann)],

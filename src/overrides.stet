@@ -32,6 +32,12 @@ fn approve(
   })
 }
 
+type LockIds = List<Text>
+  where 1 <= it.size <= 50 and Set.of(it).size == it.size, "must be 1 to 50 different ids"
+
+// It names the locks that its sender saw, so that it can't reach a later one if it arrives late.
+data NewApprovals is Json { reason: NewReason, locks: LockIds }
+
 data Overrides is Json { overridden: List<ReleasedView>, locks: List<LockView> }
 
 fn answer_all(
@@ -40,15 +46,17 @@ fn answer_all(
   now: Moment,
   turbine: Str,
   owner: Str,
+  named: [Text],
   reason: Reason,
 ) -> Response {
-  // A supervisor gets 200 exactly when none of the owner's locks is left on the turbine.
+  // A supervisor gets 200 exactly when none of the owner's locks is left on the turbine, named or
+  // not.
   claim if succeeds {
     is_clear = every key: LockKey { not board.is_owners_lock(state, key, turbine, owner) }
     result.status == if is_clear { 200 } else { 202 }
   }
 
-  records = board.approve_all(edit state, by, now, turbine, owner, reason)
+  records = board.approve_all(edit state, by, now, turbine, owner, named, reason)
   overridden = records.map(((key, record)) => views.released(state, key, record))
   locks = views.hanging_locks(state, board.locks_of_on(state, owner, turbine))
   http.json_of(if locks.is_empty() { 200 } else { 202 }, Overrides { overridden, locks })
@@ -59,10 +67,10 @@ fn approve_all(
   request: Request,
   turbine: Str,
   person: Str,
-  new: NewApproval,
+  new: NewApprovals,
 ) -> Response {
   write_board(request, caller, (state, tx) => {
-    answer_all(edit state, tx.user_id, tx.now, turbine, person, new.reason)
+    answer_all(edit state, tx.user_id, tx.now, turbine, person, new.locks, new.reason)
   })
 }
 

@@ -2,14 +2,14 @@
 import server/rules
 import server/scenarios { anonymous, as_user, checkpoint, fill_in_path, served_routes }
 import ./scenes {
-  add_stopped_turbine, admin, admin_token, enrolled, hung, try_approve, try_enroll, try_hang,
-  with_server,
+  add_stopped_turbine, admin, admin_token, enrolled, hung, naming, try_approve, try_enroll,
+  try_hang, with_server,
 }
 
 with scenarios
 
-// There's one that fits each route that reads a body.
-const bodies: List<Text> = [
+// With the one that the test adds, there's one that fits each route that reads a body.
+const fixed_bodies: List<Text> = [
   `{"name":"Ann","role":"technician"}`,
   `{"id":"t1","sources":["electrical"]}`,
   `{"source":"electrical"}`,
@@ -38,6 +38,7 @@ test "no route shows or logs a token or its hash, after the reply that hands it 
 
     // A token looks like an id, so someone may send one in any part of a path.
     values: List<Text> = ["t1", lock_id, enrollments[3].text_at("id"), tokens[0]]
+    bodies = fixed_bodies + [naming(values)]
 
     // The administrator comes last, since one of their routes revokes Ann.
     for client in [anonymous()] + clients + [admin()] {

@@ -1,7 +1,7 @@
 // A request may arrive late, or many times. These tests draw such histories, and check that no
 // request acts on what happened after it was written.
 import server/scenarios { TestClient, kill, start }
-import ./scenes { add_stopped_turbine, admin, enrolled, id_of, lock_paths, with_server }
+import ./scenes { add_stopped_turbine, admin, enrolled, id_of, lock_paths, naming, with_server }
 
 with scenarios
 
@@ -44,7 +44,7 @@ fn Site.write(edit self, ask: Ask) -> Written {
     :remove => (@ann, "DELETE", oldest, "")
     :approve(who) => (@supervisors[Int(who)], "POST", "{oldest}/override", reason)
     :approve_all(who) =>
-      (@supervisors[Int(who)], "POST", "/turbines/t1/owners/{id_of(@ann)}/override", reason)
+      (@supervisors[Int(who)], "POST", "/turbines/t1/owners/{id_of(@ann)}/override", naming(locks))
     :call_off(who) => (@supervisors[Int(who)], "DELETE", "{oldest}/override", "")
   }
 

@@ -68,13 +68,20 @@ pub fn try_approve(
   client.post("{lock}/override", json.object().put("reason", reason).finish())
 }
 
+// The body of a call for an owner's locks, which are given by their paths or their ids.
+pub fn naming(locks: [Text], reason: Str = "The owner has left the site") -> Text {
+  ids = locks.map(lock => Text(lock.cut_last('/').1 else lock))
+  json.object().put("reason", reason).put("locks", ids).finish()
+}
+
 pub fn try_approve_all(
   client: TestClient,
   turbine: Str,
   owner_id: Str,
+  locks: [Text],
   reason: Str = "The owner has left the site",
 ) -> Reply {
-  try_approve(client, "/turbines/{turbine}/owners/{owner_id}", reason)
+  client.post("/turbines/{turbine}/owners/{owner_id}/override", naming(locks, reason))
 }
 
 // The journal has some space allocated ahead, so this also saves approvals until that's used up.

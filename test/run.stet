@@ -105,12 +105,10 @@ fn fill_turbine(turbine: Str, first_name: Int) -> List<Text> {
 }
 
 // A control character is the longest that JSON writes, at six bytes.
-fn longest_reason() -> Text {
-  json.object().put("reason", "a" + "\u{1}".repeat(1_999)).finish()
-}
+fn longest_reason() -> Text { "a" + "\u{1}".repeat(1_999) }
 
 fn approve_each(supervisor: web.Client, turbine: Str, ids: [Text], status: Int) {
-  body = longest_reason()
+  body = json.object().put("reason", longest_reason()).finish()
   for id in ids {
     _ = with_status(status, post(supervisor, "/turbines/{turbine}/locks/{id}/override", body))
   }
@@ -164,9 +162,11 @@ fn override_by_owner(operator: web.Client, supervisors: [web.Client]) {
   _ = fill_turbine(turbine, first_name: 20)
   hanging = operator.get_json<Locks>("/turbines/{turbine}/locks").locks
   for owner, locks in hanging.group_by(lock => lock.owner.id) {
+    ids = locks.map(lock => lock.id)
+    body = json.object().put("reason", longest_reason()).put("locks", ids).finish()
     replies = tasks
       .map_index(2, at => {
-        post(supervisors[at], "/turbines/{turbine}/owners/{owner}/override", longest_reason())
+        post(supervisors[at], "/turbines/{turbine}/owners/{owner}/override", body)
       })
       .sorted_by(reply => reply.status)
 
