@@ -97,3 +97,18 @@ test "a refusal names an owner who was revoked, beside someone new with the same
     expect refused.text_at("locks.0.owner.id") != refused.text_at("locks.1.owner.id")
   })
 }
+
+test "after the next stop, the board still says who restarted a turbine, and when" {
+  with_server(() => {
+    (ann, olga) = (enrolled("Ann", "technician"), enrolled("Olga", "operator"))
+    add_stopped_turbine("t1", ann)
+    granted = try_restart(olga, "t1")
+    expect ann.post("/turbines/t1/stop", "").status() == 200
+
+    listed = ann.get("/turbines/t1/restarts")
+    expect listed.status() == 200 and listed.int_at("items.size") == 1
+    expect listed.int_at("items.0.number") == 1
+    expect listed.json_at("items.0.by") == granted.json_at("set_by")
+    expect listed.text_at("items.0.at") == granted.text_at("since")
+  })
+}
