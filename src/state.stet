@@ -71,6 +71,12 @@ pub Status is Json
 // `set_by` is the person who last changed the status, and is none until someone has.
 pub data Turbine { sources: Sources, status: Status, since: Moment, set_by: Text? = none }
 
+// A turbine's id, and then which of its restarts this is, counting from 1.
+pub type GrantKey = (Text, Int)
+
+// The record of a restart that was granted.
+pub data Grant { operator: Text, at: Moment }
+
 // A turbine's id, and then the lock's. Each lock that's hung gets a new id.
 pub type LockKey = (Text, Text)
 
@@ -150,6 +156,7 @@ pub type State {
   pub locks: store.Table<LockKey, Lock, store.InMemory, LockIndexes> = store.Table(),
   pub released: store.Table<LockKey, Released, store.InMemory, ReleasedIndexes> = store.Table(),
   pub notices: store.Table<LockKey, Notice, store.InMemory, NoticeIndexes> = store.Table(),
+  pub restarts: store.Table<GrantKey, Grant> = store.Table(),
 }
 
 pub State is store.Tables
@@ -255,7 +262,7 @@ pub State is saved_state.Stored {
   // This runs after every change, whichever route made it. If a rule is broken, nothing is saved.
   fn rules(before: State, after: State, edit tx: Tx) {
     // A new table won't compile until it's listed here.
-    State { people, turbines, locks, released, notices } = after
+    State { people, turbines, locks, released, notices, restarts } = after
 
     by_admin = people.all_changes(before.people, (_, _, _) => tx.role >= admin_level)
     tx.guard_rule("only the administrator changes who is enrolled", by_admin)
@@ -297,6 +304,27 @@ pub State is saved_state.Stored {
 
     kept_by_operator = tx.keeps_rule("only an operator restarts a turbine", by_operator)
     proved require kept_by_operator
+
+    restart_recorded = turbines.all_changes(before.turbines, (id, _, _) => {
+      number = before.restarts.count_under(id) + 1
+      not is_restarted(before, after, id)
+        or (restarts.count_under(id) == number
+          and restarts.get((id, number)) == some(Grant { operator: tx.user_id, at: tx.now }))
+    })
+
+    kept_restart_recorded = tx.keeps_rule(
+      "every restart goes on record under the next number, with who and when",
+      restart_recorded,
+    )
+    proved require kept_restart_recorded
+
+    only_granted = restarts.all_changes(before.restarts, ((id, _), was, _) => {
+      was is none and is_restarted(before, after, id)
+    })
+
+    kept_only_granted =
+      tx.keeps_rule("the record only gains restarts as they're granted", only_granted)
+    proved require kept_only_granted
 
     status_signed = turbines.all_changes(before.turbines, (_, was, now) => match (was, now) {
       (none, some(turbine)) => turbine.status is :running and turbine.set_by is none
@@ -472,6 +500,11 @@ pub State is saved_state.Stored {
       }
     }
   }
+}
+
+fn is_restarted(before: State, after: State, turbine_id: Str) -> Bool {
+  before.turbines.get(turbine_id)?.status == some(:stopped)
+    and after.turbines.get(turbine_id)?.status == some(:running)
 }
 
 fn is_status_kept_or_signed(before: State, tx: Tx, was: Turbine, now: Turbine) -> Bool {

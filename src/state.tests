@@ -129,14 +129,57 @@ fn set_running(edit state: State) {
   state.turbines.put("t1", Turbine { ..turbine(:running), set_by: "olga" })
 }
 
+fn grant_to(operator: Str) -> Grant { Grant { operator, at: Moment.epoch() } }
+
+fn restart(edit state: State, number: Int = 1, grant: Grant = grant_to("olga")) {
+  set_running(edit state)
+  state.restarts.put(("t1", number), grant)
+}
+
 test "a turbine runs only with no lock on it" {
-  expect broken_by("olga", stopped_board(), set_running) == ""
-  expect broken_by("olga", locked_board(), set_running) == "a turbine runs only with no lock on it"
+  expect broken_by("olga", stopped_board(), state => restart(edit state)) == ""
+  expect broken_by("olga", locked_board(), state => restart(edit state))
+    == "a turbine runs only with no lock on it"
 }
 
 test "only an operator restarts a turbine" {
   expect broken_by(each("ann", "sue", "admin", ""), stopped_board(), set_running)
     == "only an operator restarts a turbine"
+}
+
+// The stopped board, where t1 has had one restart.
+fn restarted_board() -> State {
+  var state = stopped_board()
+  state.restarts.insert(("t1", 1), grant_to("olga"))
+  state
+}
+
+test "every restart goes on record under the next number, with who and when" {
+  rule = "every restart goes on record under the next number, with who and when"
+  expect broken_by("olga", restarted_board(), state => restart(edit state, 2)) == ""
+  expect broken_by("olga", restarted_board(), set_running) == rule
+  for number in [0, 1, 3] {
+    expect broken_by("olga", restarted_board(), state => restart(edit state, number)) == rule
+  }
+
+  for forged in [grant_to("sue"), Grant { ..grant_to("olga"), at: Moment.epoch() - 1ms }] {
+    expect broken_by("olga", restarted_board(), state => restart(edit state, 2, forged)) == rule
+  }
+
+  expect broken_by("olga", restarted_board(), state => {
+    for number in [2, 3] { restart(edit state, number) }
+  }) == rule
+}
+
+test "the record only gains restarts as they're granted" {
+  rule = "the record only gains restarts as they're granted"
+  before = restarted_board()
+  expect broken_by("olga", before, state => state.restarts.remove(("t1", 1))) == rule
+  expect broken_by("olga", before, state => state.restarts.put(("t1", 2), grant_to("olga"))) == rule
+  expect broken_by("olga", before, state => {
+    restart(edit state, 2)
+    state.restarts.put(("t1", 1), grant_to("sue"))
+  }) == rule
 }
 
 const status_rule = "a turbine starts as running, and only the crew changes that, in their own name"
