@@ -22,6 +22,7 @@
 15. That call never touches anyone else's lock, or a lock on another turbine.
 16. Each lock that it takes off gets its own record and its own notice.
 17. My approval counts only for a lock that I named, however late or often my request arrives.
+18. Every granted restart stays on record, with who and when, even if the server crashes. One that can't be recorded isn't granted.
 
 ## Other rules
 - A technician has at most one lock on each source. A second gets 409 `already_locked`.
@@ -34,7 +35,8 @@
 - A call to override all of an owner's locks on a turbine names 1 to 50 different ids, which may be any text. It approves each that is a lock of that owner's on that turbine, as the route for one lock would, and ignores the rest. An approval is worth the same whichever route gave it. Where the caller's own approval is already open, that keeps its reason and its time. The owner may be revoked.
 - That call is refused in this order: 400 for a bad reason or list; 403 `wrong_role`; 404 for an unknown turbine or person; 409 `no_locks` if it names none of the owner's locks there; 409 `already_approved` if the caller's approval is open on all of those that it names. A refusal changes nothing.
 - Both lists in its reply, and the notices that it opens, are in the order that the locks were hung, whatever order it named them in.
-- The history shows only the approvals that took a lock off, and starts with the lock that was hung last. It's never trimmed. A turbine shows only its latest stop or restart.
+- The history shows only the approvals that took a lock off, and starts with the lock that was hung last. It's never trimmed.
+- A turbine's restarts are listed by their numbers, whatever the clock said, and that list is never trimmed. Of its stops, a turbine shows only the one that it's in.
 - Every completed override opens one notice for the lock's owner, and nothing else does. That includes overrides from before there were notices. A notice never expires, and reading it doesn't close it.
 - Notices are listed in the order that their overrides were saved, and my locks in the order that they were hung, whatever the clock said. Overrides from before there were notices come first, by their dates.
 - An open notice holds up only its owner's new locks, on every turbine. That 409 `notice_open` comes after `unknown_source` and before `turbine_running`.

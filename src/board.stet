@@ -2,7 +2,9 @@
 // `by`, and fails to refuse it. None of them knows about requests or the disk.
 import error
 import ./access
-import ./state { Approval, Label, Lock, LockKey, Notice, Reason, Released, Role, State, Turbine }
+import ./state {
+  Approval, Grant, Label, Lock, LockKey, Notice, Reason, Released, Role, State, Turbine,
+}
 
 // This is far more than a crew hangs, and keeps a list of them all small enough to send.
 const max_locks_per_turbine = 1_000
@@ -37,6 +39,11 @@ pub spec fn has_open_notice(state: State, person_id: Str) -> Bool {
 
 pub fn find_turbine(state: State, turbine_id: Str) -> Turbine {
   state.turbines.get(turbine_id) else fail error.not_found("There's no such turbine.")
+}
+
+// How many restarts the turbine has been granted, which is also the number of the latest.
+pub fn count_restarts(state: State, turbine_id: Str) -> Int {
+  state.restarts.count_under(turbine_id)
 }
 
 // Several technicians may each report the same stop, so a second report isn't refused.
@@ -552,9 +559,17 @@ pub fn restart(edit state: State, by: Str, now: Moment, turbine_id: Str) -> Rest
       == some(Turbine { sources: was.sources, status: :running, since: now, set_by: by })
   }
 
+  // A grant goes on record under the turbine's next number.
+  claim if succeeds and result is :granted {
+    next = (old state).restarts.count_under(turbine_id) + 1
+    state.restarts.count_under(turbine_id) == next
+      and state.restarts.row((turbine_id, next)) == some(Grant { operator: by, at: now })
+      and state.restarts.differs_only_at((old state).restarts, (turbine_id, next))
+  }
+
   // A grant touches no lock and no other turbine, and a refusal touches nothing.
   claim state.turbines.differs_only_at((old state).turbines, turbine_id)
-  claim identical(state, State { ..old state, turbines: state.turbines })
+  claim identical(state, State { ..old state, turbines: state.turbines, restarts: state.restarts })
   claim if fails or result is not :granted { identical(state, old state) }
 
   // A refusal lists every lock on the turbine, and no others.
@@ -580,5 +595,7 @@ pub fn restart(edit state: State, by: Str, now: Moment, turbine_id: Str) -> Rest
   }
 
   state.turbines.put(turbine_id, Turbine { ..turbine, status: :running, since: now, set_by: by })
+  number = count_restarts(state, turbine_id) + 1
+  state.restarts.insert((turbine_id, number), Grant { operator: by, at: now })
   :granted
 }

@@ -39,6 +39,14 @@ test "whatever fails, an acknowledged lock is kept, and never beside a restart" 
 
     if has_status(restarted, 200) { expect is_running }
     if is_running { expect names.is_empty() }
+
+    // A restart is on record exactly when it was saved.
+    listed = olga.get("/turbines/t1/restarts")
+    expect listed.int_at("items.size") == if is_running { 1 } else { 0 }
+    if is_running {
+      expect listed.text_at("items.0.by.name") == "Olga"
+      expect listed.text_at("items.0.at") == olga.get("/turbines/t1").text_at("since")
+    }
   })
 }
 

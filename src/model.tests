@@ -122,6 +122,16 @@ fn ModelLock.listed(self, approvals: [Approval]) -> Listed {
   Listed { id: @id, owner: @owner, source: @source.name, approvals, notice: @notice }
 }
 
+data Restart { number: Int, by: Who, at: Text }
+
+fn restarts_in(reply: Reply) -> List<Restart> {
+  List.filled_by(reply.int_at("items.size"), at => Restart {
+    number: reply.int_at("items.{at}.number"),
+    by: who_at(reply, "items.{at}.by"),
+    at: reply.text_at("items.{at}.at"),
+  })
+}
+
 type Model {
   reuses_key: Bool,  // whether everyone sends the same idempotency key with every request
   crew: Map<Text, Member> = Map(),
@@ -129,6 +139,7 @@ type Model {
   locks: List<ModelLock> = [],
   overrides: List<Int> = [],  // positions in `locks`, in the order that they were overridden
   running: List<Place> = [],
+  restarts: List<(Place, Restart)> = [],
   minute: Int = 0,
   reasons_given: Int = 0,
 }
@@ -170,6 +181,10 @@ fn Model.history_of(self, place: Place) -> List<Listed> {
     .filter(lock => not lock.is_on and lock.place == place)
     .reversed()
     .map(lock => lock.listed(lock.overridden_by))
+}
+
+fn Model.restarts_of(self, place: Place) -> List<Restart> {
+  @restarts.filter(((at, _)) => at == place).map(((_, restart)) => restart).reversed()
 }
 
 fn Model.open_notices(self) -> List<Listed> {
@@ -316,8 +331,12 @@ fn Model.restart(edit self, place: Place) {
   reply = try_restart(@client("olga"), place.name)
   if not @locks_on(place).is_empty() {
     expect is_refusal(reply, 409, "locks_remain") and locks_in(reply) == @locks_on(place)
+  } else if @running.has(place) {
+    expect is_refusal(reply, 409, "already_running")
   } else {
-    expect reply.status() == if @running.has(place) { 409 } else { 200 }
+    number = @restarts_of(place).size + 1
+    expect reply.status() == 200 and reply.int_at("restarts") == number
+    @restarts.push((place, Restart { number, by: @member("olga").who, at: reply.text_at("since") }))
     @running.push(place)
   }
 }
@@ -361,6 +380,8 @@ fn Model.play(edit self, step: Step) {
 fn Model.compare_board(self, place: Place) {
   (olga, path) = (@client("olga"), "/turbines/{place.name}")
   expect olga.get(path).text_at("status") == if @running.has(place) { "running" } else { "stopped" }
+  expect olga.get(path).int_at("restarts") == @restarts_of(place).size
+  expect restarts_in(olga.get("{path}/restarts?limit=200")) == @restarts_of(place)
   expect locks_in(olga.get("{path}/locks")) == @locks_on(place)
   expect records_in(olga.get("{path}/history?limit=200"), "items") == @history_of(place)
 }

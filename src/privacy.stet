@@ -2,12 +2,13 @@
 // stored beside their name. Nothing calls this code.
 import error
 import ./board
-import ./state { Label, Lock, LockKey, Person, Reason, Released, State, Turbine }
-import ./views { LockView, ReleasedView, TurbineView }
+import ./state { Grant, Label, Lock, LockKey, Person, Reason, Released, State, Turbine }
+import ./views { GrantView, LockView, ReleasedView, TurbineView }
 
 // The views in views.stet, and the decisions in board.stet. Add a case for each new one.
 pub type Ask =
   | show_turbine(Text, Turbine)
+  | show_grant(Int, Grant)
   | show_lock(LockKey, Lock)
   | show_record(LockKey, Released)
   | stop(Text)
@@ -22,6 +23,7 @@ pub type Ask =
 
 type Outcome =
   | turbine(TurbineView)
+  | grant(GrantView)
   | lock(LockView)
   | record(ReleasedView)
   | accepted
@@ -30,6 +32,7 @@ type Outcome =
 fn answer(edit state: State, by: Str, now: Moment, ask: Ask) -> Outcome {
   match ask {
     :show_turbine(id, turbine) => return :turbine(views.turbine(state, id, turbine))
+    :show_grant(number, grant) => return :grant(views.grant(state, number, grant))
     :show_lock(key, lock) => return :lock(views.hanging_lock(state, key, lock))
     :show_record(key, record) => return :record(views.released(state, key, record))
     :stop(id) => board.stop(edit state, by, now, id)

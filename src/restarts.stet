@@ -1,13 +1,15 @@
-// The route by which an operator asks to restart a turbine.
+// The routes by which an operator asks to restart a turbine, and anyone sees who did.
 import json { Json }
 import server/http { Request, Response, SignedIn }
 import server/verbs { Verbs }
 import ./board
-import ./state { write_board, Lock, LockKey, State }
-import ./views { LockView }
+import ./paging { Page, Wanted }
+import ./state { database, write_board, Lock, LockKey, State }
+import ./views { GrantView, LockView }
 
 pub fn add_routes(edit router: http.Router<Text>) {
   router.write("POST /turbines/:turbine/restart", restart)
+  router.read("GET /turbines/:turbine/restarts", list)
 }
 
 // This is the server's usual error, with the locks added.
@@ -103,4 +105,14 @@ fn answer(edit state: State, by: Str, now: Moment, turbine: Str) -> Response {
 
 fn restart(caller: SignedIn<Text>, request: Request, turbine: Str) -> Response {
   write_board(request, caller, (state, tx) => answer(edit state, tx.user_id, tx.now, turbine))
+}
+
+// The restarts that a turbine has been granted, latest first.
+fn list(_: SignedIn<Text>, request: Request, turbine: Str, wanted: Wanted) -> Page<GrantView> {
+  database.read(request, state => {
+    _ = board.find_turbine(state, turbine)
+    rows = state.restarts.all().under(turbine).reversed()
+    page = rows.page(wanted.from, wanted.limit, (key, grant) => views.grant(state, key.1, grant))
+    Page { items: page.items, next: page.next }
+  })
 }

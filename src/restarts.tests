@@ -1,8 +1,8 @@
 import tasks
-import server/scenarios
+import server/scenarios { anonymous, kill, move_clock, start }
 import ./scenes {
-  add_stopped_turbine, admin, enrolled, is_refusal, owners, revoke_token, try_hang, try_restart,
-  with_server,
+  add_stopped_turbine, admin, enrolled, fill_disk, hung, is_refusal, owners, revoke_token, try_hang,
+  try_restart, with_server,
 }
 
 with scenarios
@@ -110,5 +110,48 @@ test "after the next stop, the board still says who restarted a turbine, and whe
     expect listed.int_at("items.0.number") == 1
     expect listed.json_at("items.0.by") == granted.json_at("set_by")
     expect listed.text_at("items.0.at") == granted.text_at("since")
+  })
+}
+
+test "a turbine's restarts are listed in pages, latest first, after a crash and a revocation" {
+  with_server(() => {
+    (ann, olga) = (enrolled("Ann", "technician"), enrolled("Olga", "operator"))
+    for id in ["t1", "t10"] { add_stopped_turbine(id, ann) }
+    for number in 1..=11 {
+      expect try_restart(olga, "t10").int_at("restarts") == number
+      expect is_refusal(try_restart(olga, "t10"), 409, "already_running")
+      expect ann.post("/turbines/t10/stop", "").status() == 200
+      move_clock(-1h)  // The order doesn't go by the clock.
+    }
+
+    kill()
+    start([])
+    revoke_token(olga)
+    var cursor = ""
+    for number in reverse 1..=11 {
+      page = admin().get("/turbines/t10/restarts?limit=1&from={cursor}")
+      expect page.int_at("items.size") == 1 and page.int_at("items.0.number") == number
+      expect page.text_at("items.0.by.name") == "Olga"
+      if number > 1 { cursor = page.text_at("next") } else { expect page.json_at("next") == "null" }
+    }
+
+    expect ann.get("/turbines/t1/restarts").body == `{"items":[],"next":null}`
+    listed = ann.get("/turbines")
+    expect listed.int_at("items.0.restarts") == 0 and listed.int_at("items.1.restarts") == 11
+    expect ann.get("/turbines/t9/restarts").status() == 404
+    expect anonymous().get("/turbines/t1/restarts").status() == 401
+  })
+}
+
+test "a restart that a full disk can't record isn't granted" {
+  with_server(() => {
+    (ann, olga) = (enrolled("Ann", "technician"), enrolled("Olga", "operator"))
+    for id in ["t1", "t2"] { add_stopped_turbine(id, ann) }
+    before = ann.get("/turbines/t1")
+    fill_disk(enrolled("Sue", "supervisor"), hung(ann, "t2", "electrical"))
+
+    expect try_restart(olga, "t1").status() == 507
+    expect ann.get("/turbines/t1").body == before.body
+    expect ann.get("/turbines/t1/restarts").int_at("items.size") == 0
   })
 }

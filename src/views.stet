@@ -2,7 +2,7 @@
 // row isn't sent by accident.
 import json { Json }
 import ./board
-import ./state { approval_window, Approval, Lock, LockKey, Released, State, Status, Turbine }
+import ./state { approval_window, Approval, Grant, Lock, LockKey, Released, State, Status, Turbine }
 
 pub data Who is Json { id: Text, name: Text }
 
@@ -20,12 +20,21 @@ fn who(state: State, id: Str) -> Who {
   Who { id, name: person.name }
 }
 
-pub data TurbineView { id: Text, sources: List<Text>, status: Status, since: Moment, set_by: Who? }
+pub data TurbineView {
+  id: Text,
+  sources: List<Text>,
+  status: Status,
+  since: Moment,
+  set_by: Who?,
+  restarts: Int,
+}
+
 pub TurbineView is Json { writes_null = true }
 
 pub fn turbine(state: State, id: Str, stored: Turbine) -> TurbineView {
   // A running turbine is never shown as stopped.
   claim result.id == id and result.status == stored.status and result.since == stored.since
+  claim result.restarts == state.restarts.count_under(id)
 
   TurbineView {
     id,
@@ -33,7 +42,17 @@ pub fn turbine(state: State, id: Str, stored: Turbine) -> TurbineView {
     status: stored.status,
     since: stored.since,
     set_by: stored.set_by.map(person_id => who(state, person_id)),
+    restarts: board.count_restarts(state, id),
   }
+}
+
+pub data GrantView is Json { number: Int, by: Who, at: Moment }
+
+pub fn grant(state: State, number: Int, stored: Grant) -> GrantView {
+  claim result.number == number and result.at == stored.at
+  claim is_named(state, stored.operator, result.by)
+
+  GrantView { number, by: who(state, stored.operator), at: stored.at }
 }
 
 pub data ApprovalView is Json { supervisor: Who, reason: Text, at: Moment }
