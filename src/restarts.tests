@@ -84,6 +84,19 @@ test "a technician who retries a stop is told how the turbine is now" {
   })
 }
 
+test "a stop that's resent after a restart leaves the turbine running" {
+  with_server(() => {
+    (ann, bo) = (enrolled("Ann", "technician"), enrolled("Bo", "technician"))
+    add_stopped_turbine("t1", ann)
+    granted = try_restart(enrolled("Olga", "operator"), "t1")
+
+    resent = ann.post("/turbines/t1/stop", "")
+    expect ann.get("/turbines/t1").body == granted.body
+    expect is_refusal(resent, 409, "out_of_date")
+    expect is_refusal(try_hang(bo, "t1", "electrical"), 409, "turbine_running")
+  })
+}
+
 test "a refusal names an owner who was revoked, beside someone new with the same name" {
   with_server(() => {
     (first, olga) = (enrolled("Ann", "technician"), enrolled("Olga", "operator"))
