@@ -1,6 +1,6 @@
 // A request may arrive late, or many times. These tests draw such histories, and check that no
 // request acts on what happened after it was written.
-import server/scenarios { TestClient, kill, start }
+import server/scenarios { Reply, TestClient, kill, start }
 import ./scenes { add_stopped_turbine, admin, enrolled, id_of, lock_paths, naming, with_server }
 
 with scenarios
@@ -15,6 +15,8 @@ type Ask =
   | approve(Supervisor)
   | approve_all(Supervisor)
   | call_off(Supervisor)
+  | stop
+  | restart
 
 type Step =
   | send(Ask)
@@ -22,10 +24,22 @@ type Step =
   | resend(u8)  // any request that has been written
   | crash
 
-// A request, and the locks that its sender could see as they wrote it.
-data Written { by: TestClient, method: Text, path: Text, body: Text, locks: List<Text> }
+// A request, and the locks and the number of restarts that its sender could see as they wrote it.
+data Written {
+  by: TestClient,
+  method: Text,
+  path: Text,
+  body: Text,
+  locks: List<Text>,
+  restarts: Int,
+}
 
-type Site { ann: TestClient, supervisors: List<TestClient>, written: List<Written> = [] }
+type Site {
+  ann: TestClient,
+  olga: TestClient,
+  supervisors: List<TestClient>,
+  written: List<Written> = [],
+}
 
 // Each hanging lock's path, and all that the board shows of it.
 fn hanging() -> Map<Text, Text> {
@@ -35,8 +49,10 @@ fn hanging() -> Map<Text, Text> {
   shown
 }
 
+fn turbine() -> Reply { admin().get("/turbines/t1") }
+
 fn Site.write(edit self, ask: Ask) -> Written {
-  locks = hanging().keys()
+  (locks, restarts) = (hanging().keys(), turbine().int_at("restarts"))
   oldest: Text = locks.first() else "/turbines/t1/locks/none"
   reason = `{"reason":"Ann went home"}`
   (by, method, path, body): (TestClient, Text, Text, Text) = match ask {
@@ -46,19 +62,25 @@ fn Site.write(edit self, ask: Ask) -> Written {
     :approve_all(who) =>
       (@supervisors[Int(who)], "POST", "/turbines/t1/owners/{id_of(@ann)}/override", naming(locks))
     :call_off(who) => (@supervisors[Int(who)], "DELETE", "{oldest}/override", "")
+    :stop => (@ann, "POST", "/turbines/t1/stop", "")
+    :restart => (@olga, "POST", "/turbines/t1/restart", "")
   }
 
-  request = Written { by, method, path, body, locks }
+  request = Written { by, method, path, body, locks, restarts }
   @written.push(request)
   request
 }
 
 fn Site.deliver(self, request: Written) {
-  before = hanging()
+  (before, was) = (hanging(), turbine())
   _ = request.by.call(request.method, request.path, request.body)
   after = hanging()
   for path, shown in before {
     if not request.locks.has(path) { expect after.get(path) == some(shown) }
+  }
+
+  if was.text_at("status") == "running" and was.int_at("restarts") > request.restarts {
+    expect turbine().body == was.body
   }
 
   // So that Ann can lock out again.
@@ -72,6 +94,7 @@ fn play(steps: [Step]) {
   with_server(() => {
     var site = Site {
       ann: enrolled("Ann", "technician"),
+      olga: enrolled("Olga", "operator"),
       supervisors: Supervisor.all.map(who => enrolled(who.name, "supervisor")),
     }
 
@@ -109,12 +132,16 @@ test "each kind of request leaves alone each kind of thing that came after it wa
     :approve(:sue),
     :approve_all(:sue),
     :call_off(:sue),
+    :stop,
+    :restart,
   ]
   later: List<List<Ask>> = [
     [:hang(:hydraulic)],
     [:hang(:hydraulic), :approve_all(:sam)],
     [:remove, :hang(:electrical), :approve(:sam)],
     [:approve_all(:sue), :approve_all(:sam), :hang(:electrical)],
+    [:remove, :restart],
+    [:remove, :restart, :stop, :restart],
   ]
 
   ask = asks[each(0..asks.size)]
