@@ -23,11 +23,13 @@
 16. Each lock that it takes off gets its own record and its own notice.
 17. My approval counts only for a lock that I named, however late or often my request arrives.
 18. Every granted restart stays on record, with who and when, even if the server crashes. One that can't be recorded isn't granted.
+19. A stop that was sent before a restart was granted never undoes that restart, even if they arrive together.
 
 ## Other rules
+- A stop is refused in this order: 400 for a bad `restarts`; 403 `wrong_role`; 404; 409 `out_of_date` if that isn't the turbine's number, whatever its status. That refusal doesn't give the right number, so that a person has to look again.
 - A technician has at most one lock on each source. A second gets 409 `already_locked`.
 - Past a technician's limit of 10,000, a lock gets 429 `too_many`, before any other check of the board. A refused lock doesn't count, a removal is never limited, and the count starts afresh with the server.
-- Every write ignores `idempotency-key`, since an old "stopped", "granted" or "hung" may no longer be true. A retry is answered from the board as it is now, such as with 409 `already_running`, `lock_removed` or `lock_overridden`.
+- Every write ignores `idempotency-key`, since an old "stopped", "granted" or "hung" may no longer be true. A retry is answered from the board as it is now, such as with 409 `already_running`, `out_of_date`, `lock_removed` or `lock_overridden`.
 - When the disk is full, a stop, a lock, an acknowledgement, a call-off and a revocation still work while the store's reserve lasts. A supervisor's `told` gets 507, so that long notes can't use that up.
 - A first approval also lapses if its supervisor is revoked, or if the clock is set back by over a minute, to before it was given. The next approval is then a first one.
 - An approval stops counting as soon as it's out of time. The board shows it until that's saved, about a second later, and from then on no change of the clock opens it again.

@@ -46,10 +46,15 @@ pub fn count_restarts(state: State, turbine_id: Str) -> Int {
   state.restarts.count_under(turbine_id)
 }
 
-// Several technicians may each report the same stop, so a second report isn't refused.
-pub fn stop(edit state: State, by: Str, now: Moment, turbine_id: Str) {
-  // Anyone on the crew can always report a stop, and the first report is the one that's kept.
-  claim succeeds == (is_on_crew(old state, by) and (old state).turbines.row(turbine_id) is not none)
+// `restarts` is how many the turbine had been granted when its sender looked. Several technicians
+// may each report the same stop, so a second report isn't refused.
+pub fn stop(edit state: State, by: Str, now: Moment, turbine_id: Str, restarts: Int) {
+  // Anyone on the crew who is up to date can always report a stop, and the first report is the one
+  // that's kept.
+  claim succeeds
+    == (is_on_crew(old state, by)
+      and (old state).turbines.row(turbine_id) is not none
+      and (old state).restarts.count_under(turbine_id) == restarts)
   claim if succeeds and (old state).turbines.row(turbine_id) is some(was) {
     state.turbines.row(turbine_id) == some(match was.status {
       :running => Turbine { sources: was.sources, status: :stopped, since: now, set_by: by }
@@ -57,12 +62,23 @@ pub fn stop(edit state: State, by: Str, now: Moment, turbine_id: Str) {
     })
   }
 
-  // It touches no lock, and no other turbine.
+  // It never undoes a restart that its sender didn't know of.
+  claim if restarts < (old state).restarts.count_under(turbine_id) { identical(state, old state) }
+
+  // It touches no lock and no other turbine, and a refusal touches nothing.
+  claim if fails { identical(state, old state) }
   claim state.turbines.differs_only_at((old state).turbines, turbine_id)
   claim identical(state, State { ..old state, turbines: state.turbines })
 
   access.permit(state, by, :stop)
   turbine = find_turbine(state, turbine_id)
+  if restarts != count_restarts(state, turbine_id) {
+    fail error.conflict(
+      "That isn't the turbine's number of restarts. It may be running. Your stop is NOT recorded.",
+      code: "out_of_date",
+    )
+  }
+
   if turbine.status is :stopped { return }
   state.turbines.put(turbine_id, Turbine { ..turbine, status: :stopped, since: now, set_by: by })
 }

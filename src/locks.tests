@@ -2,7 +2,7 @@ import json
 import server/scenarios { kill, move_clock, start, wait }
 import ./scenes {
   add_stopped_turbine, add_turbine, admin, enrolled, hung, is_refusal, revoke_token, try_restart,
-  lock_paths, owners, try_approve, try_hang, with_server,
+  lock_paths, owners, try_approve, try_hang, try_stop, with_server,
 }
 
 with scenarios
@@ -151,7 +151,7 @@ test "a technician locks out 200 of the largest turbines at once, and then has t
     for n in 0..200 {
       body = json.object().put("id", "t{n}").put("sources", sources).finish()
       expect admin().post("/turbines", body).status() == 201
-      expect ann.post("/turbines/t{n}/stop", "").status() == 200
+      expect try_stop(ann, "t{n}", restarts: 0).status() == 200
       for source in sources { expect try_hang(ann, "t{n}", source).status() == 201 }
     }
 

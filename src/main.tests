@@ -5,7 +5,8 @@ import server/request_search
 import server/scenarios { Reply, fill_in_path, power_loss, served_routes, start }
 import ./scenes {
   add_stopped_turbine, admin, enrolled, hung, owners, try_approve, try_enroll, try_hang,
-  try_restart, with_server, revoke_token, try_acknowledge, try_tell, id_of, try_approve_all, naming,
+  try_restart, try_stop, with_server, revoke_token, try_acknowledge, try_tell, id_of,
+  try_approve_all, naming,
 }
 
 with scenarios
@@ -114,6 +115,7 @@ fn repeat_every_write(sends_key: Bool) -> List<Int> {
     `{"source":"yaw"}`,
     `{"reason":"Ann went home"}`,
     `{"note":"Told Ann at the gate"}`,
+    `{"restarts":0}`,
   ]
 
   var statuses = List<Int>()
@@ -144,6 +146,7 @@ fn repeat_every_write(sends_key: Bool) -> List<Int> {
 }
 
 test "no route answers a repeat differently for having an idempotency key" {
+  set_time_limit(5m)
   expect repeat_every_write(sends_key: true) == repeat_every_write(sends_key: false)
 }
 
@@ -165,7 +168,7 @@ fn set_up_crew(name: Str) -> Customer {
   for supervisor in [first, second] { _ = try_approve(supervisor, left_behind) }
   _ = try_tell(first, left_behind)
   _ = try_restart(operator, turbine)
-  _ = technician.post("/turbines/{turbine}/stop", "")
+  _ = try_stop(technician, turbine, restarts: 1)
   _ = try_approve(first, hung(technician, turbine, "electrical"))
   _ = try_approve_all(first, turbine, id_of(technician), [hung(technician, turbine, "yaw")])
 

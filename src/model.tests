@@ -4,7 +4,7 @@
 import server/scenarios { Reply, TestClient, kill, move_clock, power_loss, start, wait }
 import ./scenes {
   add_stopped_turbine, enrolled, is_refusal, revoke_token, try_approve, try_hang, try_restart,
-  try_acknowledge, try_approve_all, try_tell, with_server,
+  try_acknowledge, try_approve_all, try_tell, try_stop, with_server,
 }
 
 with scenarios
@@ -16,6 +16,8 @@ type Source = electrical | hydraulic
 
 // Counts back from the latest lock, whether or not it's still hanging.
 type Recent = Int where 0 <= it <= 2
+
+type FewRestarts = Int where 0 <= it <= 2
 
 // Whoever is revoked is then enrolled again, as someone new, who takes the later steps in that
 // name.
@@ -30,6 +32,7 @@ type Step =
   | tell(Supervisor, Recent)
   | override(Recent)  // both approvals, since generated steps seldom make a pair
   | stop(Place)
+  | stop_with(Place, FewRestarts)  // a number that may be right, old or still to come
   | restart(Place)
   | revoke_technician(Technician)
   | revoke_supervisor(Supervisor)
@@ -327,6 +330,17 @@ fn Model.close(edit self, reply: Reply, at: Int, closed: Notice) {
   }
 }
 
+fn Model.stop(edit self, place: Place, restarts: Int) {
+  reply = try_stop(@client("ann"), place.name, restarts)
+  if restarts != @restarts_of(place).size {
+    expect is_refusal(reply, 409, "out_of_date")
+    return
+  }
+
+  expect reply.status() == 200
+  @running.retain(other => other != place)
+}
+
 fn Model.restart(edit self, place: Place) {
   reply = try_restart(@client("olga"), place.name)
   if not @locks_on(place).is_empty() {
@@ -355,10 +369,8 @@ fn Model.play(edit self, step: Step) {
     :tell(by, back) => @tell(by, @position(back))
     :override(back) => for by in Supervisor.all { @approve(by, @position(back)) }
     :restart(place) => @restart(place)
-    :stop(place) => {
-      expect @client("ann").post("/turbines/{place.name}/stop", "").status() == 200
-      @running.retain(other => other != place)
-    }
+    :stop(place) => @stop(place, @restarts_of(place).size)
+    :stop_with(place, restarts) => @stop(place, restarts)
     :revoke_technician(technician) => @revoke(technician.name, "technician")
     :revoke_supervisor(supervisor) => @revoke(supervisor.name, "supervisor")
     :wait_20_minutes => {

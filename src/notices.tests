@@ -5,7 +5,7 @@ import server/scenarios {
 import ./scenes {
   add_stopped_turbine, admin, enrolled, fifty_locks, fill_disk, hung, is_refusal, lock_paths,
   try_restart, record_paths, try_acknowledge, try_approve, try_hang, revoke_token, try_tell,
-  with_server,
+  try_stop, with_server,
 }
 
 with scenarios
@@ -335,7 +335,7 @@ test "from an override to the next lock, for an owner who is there and one who h
     expect ["t7", "hydraulic", "NOT hung"].all(word => refused.text_at("message").contains(word))
     expect is_refusal(try_hang(ann, "t7", "electrical"), 409, "notice_open")
     expect is_refusal(try_hang(ann, "t8", "yaw"), 400, "unknown_source")
-    expect ann.post("/turbines/t8/stop", "").status() == 200
+    expect try_stop(ann, "t8", restarts: 0).status() == 200
     d = hung(bo, "t8", "hydraulic")
     removed = ann.delete(a)
     expect removed.status() == 200 and not removed.body.contains("notice")

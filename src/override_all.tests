@@ -5,7 +5,7 @@ import server/scenarios { Reply, TestClient, kill, move_clock, power_loss, start
 import ./scenes {
   add_stopped_turbine, admin, enrolled, fifty_locks, fill_disk, hung, id_of, is_refusal, lock_paths,
   owners, record_paths, revoke_token, try_approve, try_approve_all, try_acknowledge, try_hang,
-  try_restart, with_server,
+  try_restart, try_stop, with_server,
 }
 
 with scenarios
@@ -28,7 +28,7 @@ fn with_site(scene: fn(Site)) {
     for id in ["t7", "t8"] {
       body = json.object().put("id", id).put("sources", sources).finish()
       expect admin().post("/turbines", body).status() == 201
-      expect site.olga.post("/turbines/{id}/stop", "").status() == 200
+      expect try_stop(site.olga, id, restarts: 0).status() == 200
     }
 
     scene(site)

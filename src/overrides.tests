@@ -5,7 +5,7 @@ import server/scenarios {
 }
 import ./scenes {
   add_stopped_turbine, add_turbine, admin, enrolled, hung, is_refusal, owners, revoke_token,
-  try_acknowledge, try_approve, try_enroll, try_hang, try_restart, with_server,
+  try_acknowledge, try_approve, try_enroll, try_hang, try_restart, try_stop, with_server,
 }
 
 with scenarios
@@ -276,7 +276,7 @@ test "a full disk doesn't stop what keeps people safe: a stop, a lock, a call-of
 
     main_host().edit_disk(disk => { disk.free_bytes = 0 })
     expect try_approve(site.sam, hung(site.ann, "t1", "hydraulic")).status() == 507
-    expect site.ann.post("/turbines/t2/stop", "").status() == 200
+    expect try_stop(site.ann, "t2", restarts: 0).status() == 200
     expect try_hang(site.ann, "t2", "electrical").status() == 201
     expect site.sam.delete("{site.lock}/override").status() == 204
     revoke_token(site.sue)

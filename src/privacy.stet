@@ -11,7 +11,7 @@ pub type Ask =
   | show_grant(Int, Grant)
   | show_lock(LockKey, Lock)
   | show_record(LockKey, Released)
-  | stop(Text)
+  | stop(Text, Int)
   | hang(LockKey, Label)
   | remove(LockKey)
   | approve(LockKey, Reason)
@@ -35,7 +35,7 @@ fn answer(edit state: State, by: Str, now: Moment, ask: Ask) -> Outcome {
     :show_grant(number, grant) => return :grant(views.grant(state, number, grant))
     :show_lock(key, lock) => return :lock(views.hanging_lock(state, key, lock))
     :show_record(key, record) => return :record(views.released(state, key, record))
-    :stop(id) => board.stop(edit state, by, now, id)
+    :stop(id, restarts) => board.stop(edit state, by, now, id, restarts)
     :hang(key, source) => _ = board.hang(edit state, by, now, key, source)
     :remove(key) => _ = board.remove(edit state, by, now, key)
     :approve(key, reason) => _ = board.approve(edit state, by, now, key, reason)

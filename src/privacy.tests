@@ -15,6 +15,7 @@ const fixed_bodies: List<Text> = [
   `{"source":"electrical"}`,
   `{"reason":"Ann went home"}`,
   `{"note":"Told Ann at the gate"}`,
+  `{"restarts":0}`,
 ]
 
 test "no route shows or logs a token or its hash, after the reply that hands it out" {

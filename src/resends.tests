@@ -62,7 +62,7 @@ fn Site.write(edit self, ask: Ask) -> Written {
     :approve_all(who) =>
       (@supervisors[Int(who)], "POST", "/turbines/t1/owners/{id_of(@ann)}/override", naming(locks))
     :call_off(who) => (@supervisors[Int(who)], "DELETE", "{oldest}/override", "")
-    :stop => (@ann, "POST", "/turbines/t1/stop", "")
+    :stop => (@ann, "POST", "/turbines/t1/stop", "\{\"restarts\":{restarts}}")
     :restart => (@olga, "POST", "/turbines/t1/restart", "")
   }
 

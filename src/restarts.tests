@@ -1,8 +1,8 @@
 import tasks
-import server/scenarios { anonymous, kill, move_clock, start }
+import server/scenarios { anonymous, kill, move_clock, power_loss, start }
 import ./scenes {
   add_stopped_turbine, admin, enrolled, fill_disk, hung, is_refusal, owners, revoke_token, try_hang,
-  try_restart, with_server,
+  try_restart, try_stop, with_server,
 }
 
 with scenarios
@@ -69,18 +69,46 @@ test "an old grant isn't repeated to an operator who retries after a lock is hun
     add_stopped_turbine("t1", ann)
     expect try_restart(olga, "t1").status() == 200
 
-    expect ann.post("/turbines/t1/stop", "").status() == 200
+    expect try_stop(ann, "t1", restarts: 1).status() == 200
     expect try_hang(ann, "t1", "electrical").status() == 201
     expect is_refusal(try_restart(olga, "t1"), 409, "locks_remain")
   })
 }
 
-test "a technician who retries a stop is told how the turbine is now" {
+test "a technician who retries a stop after a restart is told that it's out of date" {
   with_server(() => {
     ann = enrolled("Ann", "technician").with_header("idempotency-key", "the-same-key")
     add_stopped_turbine("t1", ann)
     expect try_restart(enrolled("Olga", "operator"), "t1").status() == 200
-    expect ann.post("/turbines/t1/stop", "").body == ann.get("/turbines/t1").body
+    expect is_refusal(try_stop(ann, "t1", restarts: 0), 409, "out_of_date")
+
+    // It's out of date even once someone else has stopped the turbine again.
+    stopped = try_stop(enrolled("Bo", "technician"), "t1", restarts: 1)
+    expect stopped.status() == 200
+    expect is_refusal(try_stop(ann, "t1", restarts: 0), 409, "out_of_date")
+    expect ann.get("/turbines/t1").body == stopped.body
+  })
+}
+
+test "whatever fails, a stop that arrives together with a restart never undoes it" {
+  set_time_limit(5m)
+  with_server(() => {
+    (ann, olga) = (enrolled("Ann", "technician"), enrolled("Olga", "operator"))
+    add_stopped_turbine("t1", ann)
+    (_, restarted) = simulate(() => {
+      tasks.all(() => try_stop(ann, "t1", restarts: 0), () => try_restart(olga, "t1"))
+    })
+
+    power_loss()
+    start([])
+    resent = try_stop(ann, "t1", restarts: 0)
+    shown = ann.get("/turbines/t1")
+    ending = (resent.status(), shown.text_at("status"), shown.int_at("restarts"))
+    if restarted.end is :status(200) {
+      expect ending == (409, "running", 1)
+    } else {
+      expect ending == (409, "running", 1) or ending == (200, "stopped", 0)
+    }
   })
 }
 
@@ -90,7 +118,7 @@ test "a stop that's resent after a restart leaves the turbine running" {
     add_stopped_turbine("t1", ann)
     granted = try_restart(enrolled("Olga", "operator"), "t1")
 
-    resent = ann.post("/turbines/t1/stop", "")
+    resent = try_stop(ann, "t1", restarts: 0)
     expect ann.get("/turbines/t1").body == granted.body
     expect is_refusal(resent, 409, "out_of_date")
     expect is_refusal(try_hang(bo, "t1", "electrical"), 409, "turbine_running")
@@ -116,7 +144,7 @@ test "after the next stop, the board still says who restarted a turbine, and whe
     (ann, olga) = (enrolled("Ann", "technician"), enrolled("Olga", "operator"))
     add_stopped_turbine("t1", ann)
     granted = try_restart(olga, "t1")
-    expect ann.post("/turbines/t1/stop", "").status() == 200
+    expect try_stop(ann, "t1", restarts: 1).status() == 200
 
     listed = ann.get("/turbines/t1/restarts")
     expect listed.status() == 200 and listed.int_at("items.size") == 1
@@ -133,7 +161,7 @@ test "a turbine's restarts are listed in pages, latest first, after a crash and 
     for number in 1..=11 {
       expect try_restart(olga, "t10").int_at("restarts") == number
       expect is_refusal(try_restart(olga, "t10"), 409, "already_running")
-      expect ann.post("/turbines/t10/stop", "").status() == 200
+      expect try_stop(ann, "t10", restarts: number).status() == 200
       move_clock(-1h)  // The order doesn't go by the clock.
     }
 

@@ -37,9 +37,13 @@ pub fn add_turbine(id: Str) {
   expect admin().post("/turbines", body).status() == 201
 }
 
+pub fn try_stop(client: TestClient, turbine: Str, restarts: Int) -> Reply {
+  client.post("/turbines/{turbine}/stop", json.object().put("restarts", restarts).finish())
+}
+
 pub fn add_stopped_turbine(id: Str, stopped_by: TestClient) {
   add_turbine(id)
-  expect stopped_by.post("/turbines/{id}/stop", "").status() == 200
+  expect try_stop(stopped_by, id, restarts: 0).status() == 200
 }
 
 pub fn try_hang(client: TestClient, turbine: Str, source: Str) -> Reply {
@@ -56,7 +60,7 @@ pub fn fifty_locks(owner: TestClient, turbine: Str) -> List<Text> {
   sources = List.filled_by(50, n => "s{n}")
   body = json.object().put("id", turbine).put("sources", sources).finish()
   expect admin().post("/turbines", body).status() == 201
-  expect owner.post("/turbines/{turbine}/stop", "").status() == 200
+  expect try_stop(owner, turbine, restarts: 0).status() == 200
   sources.map(source => hung(owner, turbine, source))
 }
 

@@ -63,10 +63,15 @@ fn add_source(admin: Staff<Text>, request: Request, turbine: Str, new: NewSource
   })
 }
 
-fn stop(caller: SignedIn<Text>, request: Request, turbine: Str) -> Response {
+type Count = Int where it >= 0
+
+// It has the number of restarts that its sender saw, so that it can't undo a later one.
+data NewStop is Json { restarts: Count }
+
+fn stop(caller: SignedIn<Text>, request: Request, turbine: Str, new: NewStop) -> Response {
   write_board(request, caller, (state, tx) => {
     tx.allow_when_full()
-    board.stop(edit state, tx.user_id, tx.now, turbine)
+    board.stop(edit state, tx.user_id, tx.now, turbine, new.restarts)
     http.json_of(200, view_of(state, turbine))
   })
 }

@@ -1,6 +1,6 @@
 import server/scenarios { anonymous, wait }
 import ./scenes {
-  add_stopped_turbine, add_turbine, admin, enrolled, is_refusal, try_restart, with_server,
+  add_stopped_turbine, add_turbine, admin, enrolled, is_refusal, try_restart, try_stop, with_server,
 }
 
 with scenarios
@@ -51,13 +51,38 @@ test "a source can be added later, up to 50 in all" {
 test "anyone on the crew reports a stop, and a second report changes nothing" {
   with_server(() => {
     add_turbine("t1")
-    expect is_refusal(admin().post("/turbines/t1/stop", ""), 403, "wrong_role")
-    first =
-      enrolled("Ann", each("technician", "supervisor", "operator")).post("/turbines/t1/stop", "")
+    expect is_refusal(try_stop(admin(), "t1", restarts: 0), 403, "wrong_role")
+    ann = enrolled("Ann", each("technician", "supervisor", "operator"))
+    first = try_stop(ann, "t1", restarts: 0)
     expect first.text_at("status") == "stopped" and first.text_at("set_by.name") == "Ann"
 
     wait(1s)
-    expect enrolled("Bo", "technician").post("/turbines/t1/stop", "").body == first.body
+    expect try_stop(enrolled("Bo", "technician"), "t1", restarts: 0).body == first.body
+  })
+}
+
+test "a stop needs the turbine's number of restarts, which is checked after everything else" {
+  with_server(() => {
+    add_turbine("t1")
+    ann = enrolled("Ann", "technician")
+    before = ann.get("/turbines/t1")
+    expect before.int_at("restarts") == 0
+
+    bodies: List<Text> = ["", "\{}"]
+    for body in bodies + ["-1", `"0"`, "0.5", "null", "[0]"].map(n => "\{\"restarts\":{n}}") {
+      for by in [ann, admin()] { expect by.post("/turbines/t1/stop", body).status() == 400 }
+    }
+
+    for restarts in [0, 1] {
+      expect is_refusal(try_stop(admin(), "t9", restarts), 403, "wrong_role")
+      expect try_stop(ann, "t9", restarts).status() == 404
+    }
+
+    for restarts in [1, Int.max_value()] {
+      expect is_refusal(try_stop(ann, "t1", restarts), 409, "out_of_date")
+    }
+
+    expect ann.get("/turbines/t1").body == before.body
   })
 }
 

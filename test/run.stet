@@ -10,6 +10,7 @@ const admin_token = "the-administrators-test-token"
 
 data Enrolled is Json { token: Text }
 data Who is Json { id: Text }
+data Turbine is Json { status: Text, restarts: Int }
 data Lock is Json { id: Text, owner: Who }
 data Locks is Json { locks: List<Lock> }
 data Page is Json { items: List<json.RawJson>, next: Text? }
@@ -62,6 +63,10 @@ fn register(turbine: Str, sources: [Text]) {
   _ = with_status(201, post(client_for(admin_token), "/turbines", body))
 }
 
+fn stop(client: web.Client, turbine: Str, restarts: Int) -> web.Response {
+  post(client, "/turbines/{turbine}/stop", json.object().put("restarts", restarts).finish())
+}
+
 fn hang(technician: web.Client, turbine: Str, source: Str) -> web.Response {
   post(technician, "/turbines/{turbine}/locks", json.object().put("source", source).finish())
 }
@@ -71,7 +76,7 @@ fn race_locks_against_restarts(operator: web.Client) {
   for round in 0..200 {
     turbine = "race-{round}"
     register(turbine, ["electrical"])
-    _ = with_status(200, post(technician, "/turbines/{turbine}/stop"))
+    _ = with_status(200, stop(technician, turbine, 0))
     statuses = tasks.map_index(2, at => {
       if at == round % 2 {
         hang(technician, turbine, "electrical").status
@@ -84,6 +89,28 @@ fn race_locks_against_restarts(operator: web.Client) {
   }
 }
 
+// Each round's stop is resent as the restart is asked for, and again after it's granted.
+fn race_stops_against_restarts(operator: web.Client, turbine: Str, rounds: Int) {
+  technician = enroll("Cy", "technician")
+  register(turbine, ["electrical"])
+  for round in 0..rounds {
+    _ = with_status(200, stop(technician, turbine, round))
+    _ = tasks.map_index(2, at => {
+      if at == round % 2 {
+        stop(technician, turbine, round)
+      } else {
+        with_status(200, post(operator, "/turbines/{turbine}/restart"))
+      }
+    })
+
+    _ = with_status(409, stop(technician, turbine, round))
+    shown = operator.get_json<Turbine>("/turbines/{turbine}")
+    if shown != (Turbine { status: "running", restarts: round + 1 }) {
+      panic("a stop undid a restart")
+    }
+  }
+}
+
 // Hangs 1,000 locks on 50 sources, with the longest names, and returns the locks' ids.
 fn fill_turbine(turbine: Str, first_name: Int) -> List<Text> {
   sources = List.filled_by(50, n => "s{n}".pad_end(64, 'x'))
@@ -92,7 +119,7 @@ fn fill_turbine(turbine: Str, first_name: Int) -> List<Text> {
     enroll((first_name + n).zero_pad(2) + "𠮷".repeat(98), "technician")
   })
 
-  _ = with_status(200, post(crew[0], "/turbines/{turbine}/stop"))
+  _ = with_status(200, stop(crew[0], turbine, 0))
   ids = tasks.map_index(crew.size, at => {
     sources.map(source => with_status(201, hang(crew[at], turbine, source)).parse_json<Lock>().id)
   })
@@ -129,7 +156,7 @@ fn work_through_notices(sue: web.Client, sam: web.Client) {
   turbines = List.filled_by(5, n => "notices-{n}")
   ids = turbines.map(turbine => {
     register(turbine, sources)
-    _ = with_status(200, post(bo, "/turbines/{turbine}/stop"))
+    _ = with_status(200, stop(bo, turbine, 0))
     sources.map(source => with_status(201, hang(bo, turbine, source)).parse_json<Lock>().id)
   })
 
@@ -184,6 +211,7 @@ fn main() {
   var server = start()
   operator = enroll("Olga", "operator")
   race_locks_against_restarts(operator)
+  race_stops_against_restarts(operator, "busy", rounds: 500)
 
   turbine = "t".repeat(64)
   ids = fill_turbine(turbine, first_name: 0)
@@ -192,6 +220,10 @@ fn main() {
 
   _ = exec.stop(server, :kill, 0s)
   server = start()
+  if count_items(operator, from => "/turbines/busy/restarts?limit=200&from={from}") != 500 {
+    panic("a restart isn't on record")
+  }
+
   listed = operator.get_json<Locks>("/turbines/{turbine}/locks")
   refused = with_status(409, post(operator, "/turbines/{turbine}/restart")).parse_json<Locks>()
   if listed.locks.map(lock => lock.id) != ids.sorted() or refused != listed {
