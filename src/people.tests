@@ -32,6 +32,20 @@ test "a name is enrolled once, however it's typed, even after a crash" {
   })
 }
 
+test "a Turkish name is taken in either case" {
+  with_server(() => {
+    for name in ["Ayşe Yılmaz", "Ali Demir", "İpek Kaya"] {
+      expect try_enroll(name, "supervisor").status() == 201
+    }
+
+    for name in ["AYŞE YILMAZ", "Ayşe Yilmaz", "ALİ DEMİR", "ipek kaya", "I\u{307}pek Kaya"] {
+      expect is_refusal(try_enroll(name, "supervisor"), 409, "name_taken")
+    }
+
+    expect try_enroll("Ayse Yılmaz", "supervisor").status() == 201
+  })
+}
+
 type Quirk = upper_case | full_width | no_break_space | extra_space | invisible_at(u8, u8)
 
 // Returns the same name, as another keyboard or a paste might give it.
