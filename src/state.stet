@@ -29,6 +29,18 @@ pub type NewName = Name where has_visible_letter(it), "must have a letter that c
 // Someone who is revoked keeps their row, so that their locks can still be named.
 pub data Person { name: Name, role: Role, token_hash: Text, is_revoked: Bool = false }
 
+// Turkish pairs I with ı and İ with i, so case can be ignored only if all four are one letter. In
+// `lower_case`, an İ has become an i with a dot above it, which may follow its other accents.
+fn with_plain_i(lower_case: Str) -> Text {
+  var plain = "", is_on_i = false
+  for c in unicode.nfd(lower_case).replace("ı", "i").chars {
+    if unicode.category(c) is not :nonspacing_mark { is_on_i = c == 'i' }
+    if not (is_on_i and c == '\u{307}') { plain.push_char(c) }
+  }
+
+  plain
+}
+
 // A name without what a reader would overlook: case, spacing, width and invisible characters.
 pub fn name_as_read(name: Str) -> Text {
   var visible = ""
@@ -36,7 +48,7 @@ pub fn name_as_read(name: Str) -> Text {
     if not unicode.is_default_ignorable(c) { visible.push_char(c) }
   }
 
-  unicode.name_key(unicode.words(unicode.nfkc(visible)).join(" "))
+  with_plain_i(unicode.name_key(unicode.words(unicode.nfkc(visible)).join(" ")))
 }
 
 pub data PersonIndexes {
