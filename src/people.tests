@@ -47,6 +47,15 @@ test "a Turkish name is taken in either case" {
   })
 }
 
+test "a name is taken with a Braille blank at its end, or in place of its space" {
+  with_server(() => {
+    expect try_enroll("Al C", "supervisor").status() == 201
+    for name in ["Al C\u{2800}", "Al\u{2800}C"] {
+      expect is_refusal(try_enroll(name, "supervisor"), 409, "name_taken")
+    }
+  })
+}
+
 type Quirk = upper_case | full_width | no_break_space | extra_space | invisible_at(u8, u8)
 
 // Returns the same name, as another keyboard or a paste might give it.
