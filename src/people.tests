@@ -102,6 +102,15 @@ test "every letter reads the same as its capital and its small form" {
   }
 }
 
+test "each blank reads as a space wherever it is in a name, and no other character does" {
+  plain = name_as_read("Al C")
+  for c in every_char() {
+    is_blank = c.is_space() or c == '\u{2800}'
+    expect (name_as_read("Al{c}C") == plain) == is_blank
+    if is_blank { expect name_as_read("{c}Al{c} \u{200b}{c}C{c}{c}") == plain }
+  }
+}
+
 type Letter = i | j | z | dotted_z
 type Accent = plain | acute | diaeresis | dot_below | ogonek
 
