@@ -45,7 +45,7 @@
 - A closing is refused in this order: 400 for a bad note, as for a bad reason; 403 `wrong_role`; 404; 409 `no_notice`; 403 `not_your_lock` or 409 `owner_enrolled`; 409 `notice_closed`.
 - Listing my locks, listing notices and hanging a lock get no slower as the history grows.
 - A lost token can't be replaced, since whoever replaced it could remove that person's locks. Revoke them and enroll them again. They're then a new person, so their old locks need an override. Their old notices don't hold them up, and only a supervisor can close those.
-- Two people who aren't revoked can't have the same name, ignoring case, the kind and number of spaces, the width of letters and invisible characters. I, i, İ and ı count as one letter, with or without another accent.
+- Two people who aren't revoked can't have the same name, ignoring case, the kind and number of spaces, the width of letters and invisible characters. I, i, İ and ı count as one letter, with or without another accent, and a Braille blank (U+2800) counts as a space.
 - The administrator can read the board, but can't stop, lock, override or restart.
 - A refusal's message names each owner once. It has a name twice if a revoked person and a new one share it.
 - The name of a turbine or a source is 1 to 64 of a-z, 0-9 and `-`.

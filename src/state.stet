@@ -41,10 +41,13 @@ fn with_plain_i(lower_case: Str) -> Text {
   plain
 }
 
+// It shows as a space, though Unicode counts it as a symbol.
+const braille_blank = "\u{2800}"
+
 // A name without what a reader would overlook: case, spacing, width and invisible characters.
 pub fn name_as_read(name: Str) -> Text {
   var visible = ""
-  for c in name.chars {
+  for c in name.replace(braille_blank, " ").chars {
     if not unicode.is_default_ignorable(c) { visible.push_char(c) }
   }
 
