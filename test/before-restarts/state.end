@@ -1,0 +1,2 @@
+
+3548733029 3944 17 2 2018
