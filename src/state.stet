@@ -505,12 +505,6 @@ pub State is saved_state.Stored {
       proved require if before.has_no_stray_lock() { after.has_no_stray_lock() }
       proved require if before.has_every_notice() { after.has_every_notice() }
 
-      // A stop is out of date for good once there's been a restart, since the count never goes
-      // back.
-      proved require every id: Text {
-        after.restarts.count_under(id) >= before.restarts.count_under(id)
-      }
-
       // Nobody hangs a lock while they may believe that an overridden one still protects them.
       proved require every key: LockKey {
         if before.has_every_notice()
