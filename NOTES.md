@@ -1,8 +1,7 @@
 # Notes
 
 ## Open questions
-1. **Should the second call to override all of an owner's locks take off one that was hung after the first call?** The ticket says that all of them come off, but rules 2 and 4 and SPEC.md forbid that, so they win. That lock stays on, with the second supervisor's approval as its first, and the others come off. The same goes for a lock whose approval was called off.
-2. **What status does a call get that takes off only some of the owner's locks?** The ticket doesn't say. It gets 202, so that 200 always means that none of them is left on that turbine.
+1. **Should restarts be limited, as locks are?** Each is now kept for good, at about 90 bytes of memory. An operator's client that stops and restarts a turbine in a loop could use up memory until no restart is granted. The ticket gives no limit, so there's none.
 
 ## Rules that must always hold
 1. A turbine is never restarted while anyone's lock is on any of its sources, and a refusal names everyone whose lock remains.
@@ -26,7 +25,8 @@
 19. A stop that was sent before a restart was granted never undoes that restart, even if they arrive together.
 
 ## Other rules
-- A stop is refused in this order: 400 for a bad `restarts`; 403 `wrong_role`; 404; 409 `out_of_date` if that isn't the turbine's number, whatever its status. That refusal doesn't give the right number, so that a person has to look again.
+- A stop is refused in this order: 400 unless `restarts` is a whole number from 0 to 2^63 - 1, with no exponent; 403 `wrong_role`; 404; 409 `out_of_date` if that isn't the turbine's number, whatever its status. That refusal doesn't give the right number, so that a person has to look again.
+- A turbine's `restarts` and its list of them leave out those from before restarts were kept.
 - A technician has at most one lock on each source. A second gets 409 `already_locked`.
 - Past a technician's limit of 10,000, a lock gets 429 `too_many`, before any other check of the board. A refused lock doesn't count, a removal is never limited, and the count starts afresh with the server.
 - Every write ignores `idempotency-key`, since an old "stopped", "granted" or "hung" may no longer be true. A retry is answered from the board as it is now, such as with 409 `already_running`, `out_of_date`, `lock_removed` or `lock_overridden`.
@@ -44,8 +44,8 @@
 - An open notice holds up only its owner's new locks, on every turbine. That 409 `notice_open` comes after `unknown_source` and before `turbine_running`.
 - A closing is refused in this order: 400 for a bad note, as for a bad reason; 403 `wrong_role`; 404; 409 `no_notice`; 403 `not_your_lock` or 409 `owner_enrolled`; 409 `notice_closed`.
 - Listing my locks, listing notices and hanging a lock get no slower as the history grows.
-- A lost token can't be replaced, since whoever replaced it could remove that person's locks. Revoke them and enroll them again. They're then a new person, so their old locks need an override. Their old notices don't hold them up, and only a supervisor can close those.
-- Two people who aren't revoked can't have the same name, ignoring case, the kind and number of spaces, the width of letters and invisible characters. I, i, İ and ı count as one letter, with or without another accent, and a Braille blank (U+2800) counts as a space.
+- A lost token can't be replaced, since whoever replaced it could remove that person's locks. Revoke them and enroll them again. They're then a new person, so their old locks need an override. Only a supervisor can close their old notices.
+- Two people who aren't revoked can't have the same name, ignoring case, the kind and number of spaces, the width of letters and invisible characters. I, i, İ and ı count as one letter, with or without another accent, and a Braille blank (U+2800) counts as a space. A pair that's already enrolled stays, and both can sign in.
 - The administrator can read the board, but can't stop, lock, override or restart.
 - A refusal's message names each owner once. It has a name twice if a revoked person and a new one share it.
 - The name of a turbine or a source is 1 to 64 of a-z, 0-9 and `-`.
@@ -54,11 +54,16 @@
 
 ### Decided by the owner
 - A turbine is `running` or `stopped`. A running one takes no lock until someone records that it has stopped, and the board takes their word. A granted restart can't be called back.
-- The administrator enrolls each person with one role, and the board takes two enrollments for two people. Names may look alike, as with a Cyrillic "а", and may hold control characters, which a client has to escape.
+- The administrator enrolls each person with one role, and the board takes two enrollments for two people. Names may look alike in other ways than those above, as with a Cyrillic "а", and may hold control characters, which a client has to escape.
 - The two supervisors judge whether an owner is unavailable, and each gives a reason.
-- A retry counts as a new request. So a resent restart is granted again if someone has since reported a stop and not yet hung a lock, and a resent approval stands again after a call-off.
+- A retry counts as a new request. So a resent restart is granted again if someone has since reported a stop and not yet hung a lock, and a resent approval of a lock that it names stands again after a call-off.
 - On a full disk, a first approval and a restart's grant get 507, which keeps the store's small reserve for locks.
-- The history is kept for good, in memory, at about 85 MB for a million removed locks. Once memory is full, a new lock gets 507 while a restart can still be granted, and `/healthz` still says ok.
+- The history is kept for good, in memory, at about 85 MB for a million removed locks. Once memory is full, a new lock gets 507, and `/healthz` still says ok. A restart gets 507 too, and sooner, since it can't be recorded.
 - The board starts on an older backup, or a data file that has been cut short, without what was saved later. Checking it then is the site's job.
 - The 30 minutes go by the machine's clock. Setting it back while an approval is open, or while the server is down, can lengthen that approval by as much.
 - A technician can hang 10,000 locks in a row, and earns them back at 10,000 a day.
+- A lock that's hung after the first call for all of an owner's locks, or whose approval was called off, needs two approvals of its own.
+- That call gets 200 only if the owner has no lock left on the turbine, named or not, and otherwise 202.
+- A call-off is for one lock, whichever route gave the approval.
+- Old notices don't hold up someone who is enrolled again.
+- The reserve for a full disk is enough, though removals and second approvals draw on it too.

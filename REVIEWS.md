@@ -1,5 +1,7 @@
 # Reviews
 
+The bug and the numbered gaps below have since been fixed, or decided by the owner. NOTES.md has today's rules.
+
 ## 2027-01-06, at 89566d6
 
 **One small bug,** in names. This review looked where the one below didn't.
