@@ -35,6 +35,7 @@ The board can't see the turbines or the people, so the site's own procedure has 
 - **Enroll each person once.** A supervisor who is enrolled under two names can override a lock alone. The board refuses a name that differs from an enrolled one only in case, spacing, width or invisible characters. It takes I, i, İ and ı for one letter, and a Braille blank (U+2800) for a space. Other names that look alike are allowed, such as one with a Cyrillic "а" or without an accent. A pair that an earlier build let in can both still sign in, so look through `GET /people`.
 - **Tell a technician of their open notices before enrolling them again.** They're then a new person, whom the old notices neither hold up nor show to. `GET /notices` lists them.
 - **Resend a stop or a call for an owner's locks exactly as it was.** A client must never fill in a fresh `restarts` or `locks` by itself, since those say what a person saw. After 409 `out_of_date` or `no_locks`, a person has to look again.
+- **Watch the server's memory.** Restarts have no limit, and each is kept for good, at about 90 bytes. So a client that stops and restarts a turbine in a loop can use up memory, until no restart is granted.
 - **Keep the clock right.** It dates the record, and setting it back can lengthen an open approval.
 - **Stop the server cleanly before touching its data.** Send it SIGTERM and wait for it to exit before you restore, move or edit its files. Otherwise a lock that got 201 can be lost.
 - **After restoring a backup,** check every turbine's status and locks on the spot, and repeat the revocations that were made after the backup. Do both before anyone restarts a turbine or starts work, since the board has lost whatever came later. The same goes for a data file that has been cut short.
