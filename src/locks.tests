@@ -1,8 +1,8 @@
 import json
 import server/scenarios { kill, move_clock, start, wait }
 import ./scenes {
-  add_stopped_turbine, add_turbine, admin, enrolled, hung, is_refusal, revoke_token, try_restart,
-  lock_paths, owners, try_approve, try_hang, try_stop, with_server,
+  add_stopped_turbine, add_turbine, admin, enrolled, hung, id_of, is_refusal, revoke_token,
+  try_restart, lock_paths, owners, try_approve, try_hang, try_stop, with_server,
 }
 
 with scenarios
@@ -43,6 +43,16 @@ test "only a technician hangs a lock" {
     for other in [sue, olga, admin()] {
       expect is_refusal(try_hang(other, "t1", "electrical"), 403, "wrong_role")
     }
+  })
+}
+
+test "a request for a lock can't name its owner" {
+  with_server(() => {
+    (ann, bo) = (enrolled("Ann", "technician"), enrolled("Bo", "technician"))
+    add_stopped_turbine("t1", ann)
+    body = json.object().put("source", "electrical").put("owner", id_of(bo)).finish()
+    expect is_refusal(ann.post("/turbines/t1/locks", body), 400, "unknown_name")
+    expect lock_paths(ann.get("/turbines/t1/locks")).is_empty()
   })
 }
 

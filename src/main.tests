@@ -1,15 +1,45 @@
-// Tests of the whole server: under faults, with many callers at once, and with generated requests.
+// Tests of the whole server: what its routes share, and how it does under faults, with many callers
+// at once and with generated requests.
 import tasks
 import server/access_test { Customer }
 import server/request_search
-import server/scenarios { Reply, fill_in_path, power_loss, served_routes, start }
+import server/scenarios { Reply, anonymous, fill_in_path, power_loss, served_routes, start }
 import ./scenes {
-  add_stopped_turbine, admin, enrolled, hung, owners, try_approve, try_enroll, try_hang,
-  try_restart, try_stop, with_server, revoke_token, try_acknowledge, try_tell, id_of,
-  try_approve_all, naming,
+  add_stopped_turbine, add_turbine, admin, enrolled, hung, is_refusal, owners, try_approve,
+  try_enroll, try_hang, try_restart, try_stop, with_server, revoke_token, try_acknowledge, try_tell,
+  id_of, try_approve_all, naming,
 }
 
 with scenarios
+
+test "the health check needs no token" {
+  with_server(() => {
+    reply = anonymous().get("/healthz")
+    expect reply.status() == 200 and reply.body == "ok"
+  })
+}
+
+test "every list that comes in pages takes a limit of 1 to 200" {
+  with_server(() => {
+    add_turbine("t7")
+    lists = ["/people", "/turbines", "/notices", "/turbines/t7/history", "/turbines/t7/restarts"]
+    for path in lists {
+      for (limit, status) in [(0, 400), (1, 200), (200, 200), (201, 400)] {
+        expect admin().get("{path}?limit={limit}").status() == status
+      }
+    }
+  })
+}
+
+test "a body has at most 65,536 bytes" {
+  with_server(() => {
+    ann = enrolled("Ann", "technician")
+    add_stopped_turbine("t1", ann)
+    (path, body) = ("/turbines/t1/locks", `{"source":"electrical"}`)
+    expect is_refusal(ann.post(path, body.pad_end(65_537)), 413, "too_large")
+    expect ann.post(path, body.pad_end(65_536)).status() == 201
+  })
+}
 
 fn has_status(reply: Reply, status: Int) -> Bool { reply.end is :status(sent) and sent == status }
 

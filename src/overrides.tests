@@ -4,7 +4,7 @@ import server/scenarios {
   TestClient, kill, main_host, move_clock, power_loss, set_disk_fault, start, wait,
 }
 import ./scenes {
-  add_stopped_turbine, add_turbine, admin, enrolled, hung, is_refusal, owners, revoke_token,
+  add_stopped_turbine, add_turbine, admin, enrolled, hung, is_refusal, naming, owners, revoke_token,
   try_acknowledge, try_approve, try_enroll, try_hang, try_restart, try_stop, with_server,
 }
 
@@ -71,6 +71,16 @@ test "an approval takes a supervisor and a reason" {
     }
 
     expect owners(try_restart(site.olga, "t1")) == ["Ann"]
+  })
+}
+
+test "the route for one lock refuses a body that also names locks" {
+  with_anns_lock(site => {
+    approved = try_approve(site.sue, site.lock)
+    expect approved.status() == 202
+    reply = site.sam.post("{site.lock}/override", naming([site.lock]))
+    expect is_refusal(reply, 400, "unknown_name")
+    expect site.ann.get("/me/locks").json_at("locks") == "[{approved.body}]"
   })
 }
 

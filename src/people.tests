@@ -5,8 +5,8 @@ import server/scenarios {
 }
 import ./main
 import ./scenes {
-  add_stopped_turbine, admin, enrolled, hung, is_refusal, owners, revoke_token, try_enroll,
-  with_server,
+  add_stopped_turbine, admin, enrolled, hung, id_of, lock_paths, is_refusal, owners, revoke_token,
+  try_enroll, with_server,
 }
 import ./state { name_as_read }
 
@@ -166,6 +166,22 @@ test "a revoked token stops working, and the name can be enrolled again as someo
     expect ann.get("/me").status() == 401
     expect enrolled("Ann", "technician").get("/me").text_at("id") != id
     expect admin().delete("/people/nobody").status() == 404
+  })
+}
+
+test "revoking someone again touches neither their lock nor a new person in their name" {
+  with_server(() => {
+    old_bo = enrolled("Bo", "technician")
+    add_stopped_turbine("t1", old_bo)
+    (lock, path) = (hung(old_bo, "t1", "electrical"), "/people/{id_of(old_bo)}")
+    for _ in 0..2 { expect admin().delete(path).status() == 204 }
+    new_bo = enrolled("Bo", "technician")
+    expect admin().delete(path).status() == 204
+
+    shown = new_bo.get("/me")
+    expect shown.status() == 200 and shown.json_at("revoked") == "false"
+    expect old_bo.get("/me").status() == 401
+    expect lock_paths(new_bo.get("/turbines/t1/locks")) == [lock]
   })
 }
 

@@ -1,6 +1,7 @@
 import server/scenarios { anonymous, wait }
 import ./scenes {
-  add_stopped_turbine, add_turbine, admin, enrolled, is_refusal, try_restart, try_stop, with_server,
+  add_stopped_turbine, add_turbine, admin, enrolled, hung, try_approve, try_hang, is_refusal,
+  try_restart, try_stop, with_server,
 }
 
 with scenarios
@@ -17,6 +18,29 @@ test "the administrator registers a turbine once, and everyone who is signed in 
     expect olga.get("/turbines").text_at("items.0.status") == "running"
     expect olga.get("/turbines/t2").status() == 404
     expect anonymous().get("/turbines/t1").status() == 401
+  })
+}
+
+test "a new turbine has its sources as they were given, no restarts and a `set_by` of null" {
+  with_server(() => {
+    reply = admin().post("/turbines", `{"id":"t7","sources":["rotor","electrical"]}`)
+    expect reply.status() == 201 and reply.json_at("sources") == `["rotor","electrical"]`
+    expect reply.text_at("status") == "running" and reply.int_at("restarts") == 0
+    expect reply.json_at("set_by") == "null"
+  })
+}
+
+test "turbines are listed 50 to a page, in the order of their ids as text" {
+  with_server(() => {
+    for n in reverse 1..=51 { add_turbine("t{n}") }
+    ann = enrolled("Ann", "technician")
+    first = ann.get("/turbines")
+    ids = List.filled_by(first.int_at("items.size"), at => first.text_at("items.{at}.id"))
+    expect ids.size == 50 and ids[..3] == ["t1", "t10", "t11"] and ids[47..] == ["t6", "t7", "t8"]
+
+    last = ann.get("/turbines?from={first.text_at("next")}")
+    expect last.int_at("items.size") == 1 and last.text_at("items.0.id") == "t9"
+    expect last.json_at("next") == "null"
   })
 }
 
@@ -45,6 +69,31 @@ test "a source can be added later, up to 50 in all" {
     }
 
     expect is_refusal(admin().post(path, `{"source":"yaw"}`), 409, "too_many_sources")
+  })
+}
+
+test "a new source is listed last and takes locks, and the stop, locks and approvals stay" {
+  with_server(() => {
+    ann = enrolled("Ann", "technician")
+    add_stopped_turbine("t7", ann)
+    expect try_approve(enrolled("Sue", "supervisor"), hung(ann, "t7", "electrical")).status() == 202
+
+    added = admin().post("/turbines/t7/sources", `{"source":"yaw"}`)
+    expect added.status() == 201 and added.json_at("sources") == `["electrical","hydraulic","yaw"]`
+    expect added.text_at("status") == "stopped" and added.text_at("set_by.name") == "Ann"
+
+    expect try_hang(enrolled("Bo", "technician"), "t7", "yaw").status() == 201
+    refused = try_restart(enrolled("Olga", "operator"), "t7")
+    expect is_refusal(refused, 409, "locks_remain")
+    expect refused.text_at("message") == "Still locked out by Ann, Bo."
+    expect refused.text_at("locks.0.pending_override.approval.supervisor.name") == "Sue"
+  })
+}
+
+test "an unknown turbine takes no source, and has no history" {
+  with_server(() => {
+    expect admin().post("/turbines/t99/sources", `{"source":"yaw"}`).status() == 404
+    expect admin().get("/turbines/t99/history").status() == 404
   })
 }
 
