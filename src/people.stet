@@ -6,8 +6,9 @@ import keys
 import server/auth
 import server/http { Request, Response, SignedIn, Staff }
 import server/verbs { Verbs }
+import ./names { name_as_read }
 import ./paging { Page, Wanted }
-import ./state { admin_level, database, name_as_read, write_board, NewName, Person, Role }
+import ./state { admin_level, database, write_board, NewName, Person, Role }
 
 pub fn add_routes(edit router: http.Router<Text>) {
   router.read("GET /me", show_self)

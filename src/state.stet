@@ -6,6 +6,7 @@ import unicode
 import server/http { Request, Response }
 import server/saved_state { Tx }
 import server/store
+import ./names { name_as_read }
 
 // The level that sign-in gives the administrator, who has no row in `people` and so no Role.
 pub const admin_level = 1
@@ -29,35 +30,17 @@ pub type NewName = Name where has_visible_letter(it), "must have a letter that c
 // Someone who is revoked keeps their row, so that their locks can still be named.
 pub data Person { name: Name, role: Role, token_hash: Text, is_revoked: Bool = false }
 
-// Turkish pairs I with ı and İ with i, so case can be ignored only if all four are one letter. In
-// `lower_case`, an İ has become an i with a dot above it, which may follow its other accents.
-fn with_plain_i(lower_case: Str) -> Text {
-  var plain = "", is_on_i = false
-  for c in unicode.nfd(lower_case).replace("ı", "i").chars {
-    if unicode.category(c) is not :nonspacing_mark { is_on_i = c == 'i' }
-    if not (is_on_i and c == '\u{307}') { plain.push_char(c) }
-  }
-
-  plain
-}
-
-// It shows as a space, though Unicode counts it as a symbol.
-const braille_blank = "\u{2800}"
-
-// A name without what a reader would overlook: case, spacing, width and invisible characters.
-pub fn name_as_read(name: Str) -> Text {
-  var visible = ""
-  for c in name.replace(braille_blank, " ").chars {
-    if not unicode.is_default_ignorable(c) { visible.push_char(c) }
-  }
-
-  with_plain_i(unicode.name_key(unicode.words(unicode.nfkc(visible)).join(" ")))
-}
-
+// These leave out whoever is revoked, so their token finds nobody and their name is free again.
 pub data PersonIndexes {
   token_hash: store.Index<Text>,
+
+  // Nothing looks this up. It's unique, so the store itself refuses a plain repeat of a name, even
+  // from a route that forgets to check.
   name: store.Index<Text>,
-  name_as_read: store.Index<Text>,  // not unique, or a board that has such a pair wouldn't start
+
+  // Enrolling checks this, which takes more spellings for one name. It can't be unique, since
+  // earlier builds let in such pairs, and a board that has one wouldn't start.
+  name_as_read: store.Index<Text>,
 }
 
 pub PersonIndexes is store.Indexes<Text, Person> {
