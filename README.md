@@ -116,7 +116,7 @@ An error is `{"error": CODE, "message": …}`. A page is `{"items": […], "next
 - Apart from the two lists of locks above, in a refused restart and in `GET /me/locks`, what a list holds is only tested. That includes `GET /turbines/:turbine/locks`, the history, the restarts, the notices and the reply to a call for all of an owner's locks. So are `open_notices`, the order of every list and the order of refusals.
 - The proofs take the store's word that changes happen one at a time and that its tables work, sign-in's word for who is calling, and the clock's for the time. They leave out a call that panics, as it would if the store gave an id twice.
 
-**Checked by the compiler:** only src/state.stet can call `database.write`, only src/lapses.stet and src/upgrade.stet can call `database.change`, and no code can run the library's jobs or use `act_for` to take someone's name (package.stet). That no route replays an old answer is only tested.
+**Checked by the compiler:** only src/storage.stet can call `database.write`, only src/lapses.stet and src/upgrade.stet can call `database.change`, and no code can run the library's jobs or use `act_for` to take someone's name (package.stet). That no route replays an old answer is only tested.
 
 **Checked at run time:** that only the administrator enrolls or revokes people and adds turbines or sources, that a new lock doesn't have the id of an old one, and that a new name, reason or note has a letter that isn't invisible.
 

@@ -8,7 +8,7 @@ limits src/main.stet
   may edit ($DATA or data) including $MORE_DATA
   nobody may use saved_state.Tx.skip_proof
   // So that every route saves through `write_board`.
-  only src/state may use saved_state.Database.write
+  only src/storage may use saved_state.Database.write
   only src/lapses, src/upgrade may use saved_state.Database.change
   // A job would save without either, and `act_for` would pass the rules under anyone's name.
   nobody may use server/jobs, saved_state.Tx.act_for

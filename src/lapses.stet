@@ -2,7 +2,8 @@
 import tasks
 import server/rules
 import ./board
-import ./state { approval_window, database, LockKey, State }
+import ./state { approval_window, LockKey, State }
+import ./storage { database }
 
 fn out_of_time(state: State, now: Moment) -> List<LockKey> {
   too_old = state.locks.all_by(it => it.approved_at).through(now - approval_window).keys()

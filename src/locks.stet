@@ -6,7 +6,8 @@ import server/rate
 import server/verbs { Verbs }
 import ./board
 import ./paging { Page, Wanted }
-import ./state { LockKey, database, write_board, Label, State }
+import ./state { LockKey, Label, State }
+import ./storage { database, write_board }
 import ./views { LockView, ReleasedView }
 
 pub fn add_routes(edit router: http.Router<Text>) {

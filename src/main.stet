@@ -14,7 +14,8 @@ import ./overrides
 import ./people
 import ./privacy
 import ./restarts
-import ./state { admin_level, database, store_options }
+import ./state { admin_level }
+import ./storage { database, store_options }
 import ./turbines
 import ./upgrade
 

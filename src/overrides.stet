@@ -4,7 +4,8 @@ import server/http { Request, Response, SignedIn }
 import server/verbs { Verbs }
 import ./board
 import ./lapses
-import ./state { write_board, NewReason, Reason, State, LockKey }
+import ./state { NewReason, Reason, State, LockKey }
+import ./storage { write_board }
 import ./views { LockView, ReleasedView }
 
 pub fn add_routes(edit router: http.Router<Text>) {

@@ -8,7 +8,8 @@ import server/http { Request, Response, SignedIn, Staff }
 import server/verbs { Verbs }
 import ./names { name_as_read }
 import ./paging { Page, Wanted }
-import ./state { admin_level, database, write_board, NewName, Person, Role }
+import ./state { admin_level, NewName, Person, Role }
+import ./storage { database, write_board }
 
 pub fn add_routes(edit router: http.Router<Text>) {
   router.read("GET /me", show_self)

@@ -4,7 +4,8 @@ import server/http { Request, Response, SignedIn }
 import server/verbs { Verbs }
 import ./board
 import ./paging { Page, Wanted }
-import ./state { database, write_board, Lock, LockKey, State }
+import ./state { Lock, LockKey, State }
+import ./storage { database, write_board }
 import ./views { GrantView, LockView }
 
 pub fn add_routes(edit router: http.Router<Text>) {

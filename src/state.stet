@@ -1,9 +1,7 @@
-// The stored data, and the rules that every change to it follows. Rows are kept in memory, and each
-// change is synced to a log on disk before its response is sent.
+// The stored data, and the rules that every change to it follows.
 import error
 import json { Json }
 import unicode
-import server/http { Request, Response }
 import server/saved_state { Tx }
 import server/store
 import ./names { name_as_read }
@@ -229,26 +227,6 @@ pub proof fn new_board_is_safe() {
   claim State {}.is_safe()
   claim State {}.has_no_stray_lock()
   claim State {}.has_every_notice()
-}
-
-pub const database = saved_state.Database<State>.new()
-
-// The store would answer a repeated idempotency key with its first response, but an old "stopped",
-// "restart granted" or "lock hung" may no longer be true. With 0s it ignores the key.
-pub const store_options = saved_state.Options { idempotency_key_ttl: 0s }
-
-// Every route saves through this. It logs the path only once the change is saved, since until then
-// that may hold a token that someone sent in place of an id.
-pub fn write_board(
-  request: Request,
-  by: any saved_state.Author,
-  change: saved_state.Edit<State, Response>,
-) -> Response {
-  saved: LogLine = "saved: {request.method} {request.path} request {request.audit_id()}"
-  database.write(request, by, (state, tx) => {
-    tx.log_after_commit(saved)
-    change(edit state, edit tx)
-  })
 }
 
 pub State is saved_state.Stored {

@@ -5,7 +5,8 @@ import server/http { Request, Response, SignedIn, Staff }
 import server/verbs { Verbs }
 import ./board
 import ./paging { Page, Wanted }
-import ./state { database, write_board, Label, Sources, State, Turbine }
+import ./state { Label, Sources, State, Turbine }
+import ./storage { database, write_board }
 import ./views { TurbineView }
 
 pub fn add_routes(edit router: http.Router<Text>) {

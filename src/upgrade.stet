@@ -2,7 +2,8 @@
 import error
 import server/rules
 import ./board
-import ./state { database, LockKey, State }
+import ./state { LockKey, State }
+import ./storage { database }
 
 // Returns their locks, oldest override first.
 fn without_notice(state: State) -> List<LockKey> {
