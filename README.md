@@ -76,7 +76,7 @@ An error is `{"error": CODE, "message": …}`. A page is `{"items": […], "next
 
 ## What's proved, and what's tested
 
-**Proved for every change that any route can save** (`State.rules` in src/state.stet, which also checks each change as it's made):
+**Proved for every change that any route can save** (`State.rules` in src/rules.stet, which also checks each change as it's made):
 - No lock is ever on a running turbine. So a turbine isn't restarted under a lock, and takes no lock after a restart until it's stopped again.
 - Turbines and their sources are never removed or renamed, and every lock is on one of its turbine's sources.
 - A lock's owner and source never change. It comes off only by its owner, or by two different supervisors who each approved that lock within 30 minutes.

@@ -1,5 +1,5 @@
 // The Turbine Lockout Board, which records technicians' safety locks and decides when a turbine may
-// restart. NOTES.md lists what must always hold, and `State.rules` in state.stet enforces it.
+// restart. NOTES.md lists what must always hold, and `State.rules` in rules.stet enforces it.
 
 import cores
 import keys
