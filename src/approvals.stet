@@ -6,9 +6,15 @@ fn already_approved() -> error.Error {
   error.conflict("A different supervisor has to agree.", code: "already_approved")
 }
 
-pub type Override = half_approved(Lock) | overridden(Released)
+pub type ApprovalOutcome = half_approved(Lock) | overridden(Released)
 
-pub fn approve(edit state: State, by: Str, now: Moment, key: LockKey, reason: Reason) -> Override {
+pub fn approve(
+  edit state: State,
+  by: Str,
+  now: Moment,
+  key: LockKey,
+  reason: Reason,
+) -> ApprovalOutcome {
   // A supervisor can always approve a lock that's on, unless their own approval is still open.
   claim succeeds
     == (is_a(old state, by, :supervisor)
@@ -57,6 +63,8 @@ pub fn approve(edit state: State, by: Str, now: Moment, key: LockKey, reason: Re
 
   access.permit(state, by, :approve)
   lock = find_lock(state, key)
+  if lock.has_approval_of(by, now) { fail already_approved() }
+
   approval = Approval { supervisor: by, reason, at: now }
   first = state.open_approval(lock, now) else {
     approved = Lock { ..lock, approval }
@@ -64,14 +72,9 @@ pub fn approve(edit state: State, by: Str, now: Moment, key: LockKey, reason: Re
     return :half_approved(approved)
   }
 
-  if first.supervisor == by { fail already_approved() }
-
   open_notice(edit state, key, lock.owner)
-  :overridden(release(edit state, key, Released {
-    lock,
-    how: :overridden(first, approval),
-    at: now,
-  }))
+  record = Released { lock, how: :overridden(first, approval), at: now }
+  :overridden(release(edit state, key, record))
 }
 
 // Returns those of the owner's locks on the turbine that are named, oldest first, or refuses the
@@ -101,7 +104,7 @@ pub fn find_named_locks(
 
 // Approves each of the owner's locks on the turbine whose id is in `named`, and returns the records
 // of those that came off. Each lock needs two approvals of its own.
-pub fn approve_all(
+pub fn approve_named(
   edit state: State,
   by: Str,
   now: Moment,

@@ -142,9 +142,9 @@ pub fn first_open_notices(state: State, person_id: Str) -> List<LockKey> {
   state.notices.all_by(it => it.owner_and_position).under(person_id).limit(200).keys()
 }
 
-pub type Hanging = hung(Lock) | notice_open
+pub type HangOutcome = hung(Lock) | notice_open
 
-pub fn hang(edit state: State, by: Str, now: Moment, key: LockKey, source: Label) -> Hanging {
+pub fn hang(edit state: State, by: Str, now: Moment, key: LockKey, source: Label) -> HangOutcome {
   spec may_ask = is_a(old state, by, :technician)
     and (old state).turbines.row(key.0) is some(found)
     and found.sources.has(source)

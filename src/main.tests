@@ -7,7 +7,7 @@ import server/scenarios { Reply, anonymous, fill_in_path, power_loss, served_rou
 import ./scenes {
   add_stopped_turbine, add_turbine, admin, enrolled, hung, is_refusal, owners, try_approve,
   try_enroll, try_hang, try_restart, try_stop, with_server, revoke_token, try_acknowledge, try_tell,
-  id_of, try_approve_all, naming,
+  id_of, try_approve_named, naming,
 }
 
 with scenarios
@@ -200,11 +200,11 @@ fn set_up_crew(name: Str) -> Customer {
   _ = try_restart(operator, turbine)
   _ = try_stop(technician, turbine, restarts: 1)
   _ = try_approve(first, hung(technician, turbine, "electrical"))
-  _ = try_approve_all(first, turbine, id_of(technician), [hung(technician, turbine, "yaw")])
+  _ = try_approve_named(first, turbine, id_of(technician), [hung(technician, turbine, "yaw")])
 
   locks = "/turbines/:turbine/locks"
   overriding = "POST DELETE {locks}/:id/override"
-  overriding_all = "POST /turbines/:turbine/owners/:person/override"
+  overriding_named = "POST /turbines/:turbine/owners/:person/override"
   restarting = "POST /turbines/:turbine/restart"
   Customer {
     people: [technician, first, second, operator],
@@ -212,7 +212,7 @@ fn set_up_crew(name: Str) -> Customer {
     staff_only: ["/people/*", "POST /turbines", "POST /turbines/:turbine/sources"],
     refused: [
       (technician, overriding),
-      (technician, overriding_all),
+      (technician, overriding_named),
       (technician, restarting),
       (technician, "POST {locks}/:id/told"),
       (first, "POST {locks}/:id/acknowledge"),
@@ -220,7 +220,7 @@ fn set_up_crew(name: Str) -> Customer {
       (first, "DELETE {locks}/:id"),
       (first, restarting),
       (operator, "POST DELETE {locks}/*"),
-      (operator, overriding_all),
+      (operator, overriding_named),
     ],
   }
 }

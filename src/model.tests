@@ -4,7 +4,7 @@
 import server/scenarios { Reply, TestClient, kill, move_clock, power_loss, start, wait }
 import ./scenes {
   add_stopped_turbine, enrolled, is_refusal, revoke_token, try_approve, try_hang, try_restart,
-  try_acknowledge, try_approve_all, try_tell, try_stop, with_server,
+  try_acknowledge, try_approve_named, try_tell, try_stop, with_server,
 }
 
 with scenarios
@@ -25,8 +25,8 @@ type Step =
   | hang(Technician, Place, Source)
   | remove(Technician, Recent)
   | approve(Supervisor, Recent)
-  | approve_all(Supervisor, Recent, Place)           // for that lock's owner, who may be revoked
-  | approve_some(Supervisor, Recent, Place, Recent)  // the same, but naming only up to that lock
+  | approve_named(Supervisor, Recent, Place)          // for that lock's owner, who may be revoked
+  | approve_up_to(Supervisor, Recent, Place, Recent)  // the same, but naming only up to that lock
   | call_off(Supervisor, Recent)
   | acknowledge(Technician, Recent)
   | tell(Supervisor, Recent)
@@ -269,11 +269,11 @@ fn Model.approve(edit self, by: Supervisor, at: Int) {
 
 // The call names the 50 locks up to `last`, newest first, whoever's they are and wherever they
 // hung.
-fn Model.approve_all(edit self, by: Supervisor, owner: Who, place: Place, last: Int) {
+fn Model.approve_named(edit self, by: Supervisor, owner: Who, place: Place, last: Int) {
   approval = @new_approval(by)
   named = List.filled_by(min(last + 1, 50), back => last - back)
   ids = named.map(at => @locks[at].id)
-  reply = try_approve_all(@client(by.name), place.name, owner.id, ids, approval.reason)
+  reply = try_approve_named(@client(by.name), place.name, owner.id, ids, approval.reason)
   theirs = named.sorted()
     .filter(at => @locks[at].is_on and @locks[at].owner == owner and @locks[at].place == place)
   if theirs.all(at => @has_approved(approval.supervisor, at)) {
@@ -360,10 +360,10 @@ fn Model.play(edit self, step: Step) {
     :hang(owner, place, source) => @hang(owner, place, source)
     :remove(by, back) => @remove(by, @position(back))
     :approve(by, back) => @approve(by, @position(back))
-    :approve_all(by, back, place) =>
-      @approve_all(by, @locks[@position(back)].owner, place, @position(0))
-    :approve_some(by, back, place, last) =>
-      @approve_all(by, @locks[@position(back)].owner, place, @position(last))
+    :approve_named(by, back, place) =>
+      @approve_named(by, @locks[@position(back)].owner, place, @position(0))
+    :approve_up_to(by, back, place, last) =>
+      @approve_named(by, @locks[@position(back)].owner, place, @position(last))
     :call_off(by, back) => @call_off(by, @position(back))
     :acknowledge(by, back) => @acknowledge(by, @position(back))
     :tell(by, back) => @tell(by, @position(back))
@@ -482,9 +482,9 @@ test "the server answers as the model does, whatever comes between two calls for
     [:call_off(:sam, 0)],
     [:call_off(:sam, 0), :approve(:sam, 0)],
     [:approve(:sam, 0)],
-    [:approve_some(:sam, 0, :north, 1)],
+    [:approve_up_to(:sam, 0, :north, 1)],
     [:wait_20_minutes],
-    [:wait_20_minutes, :call_off(:sam, 0), :approve_all(:sue, 0, :north)],
+    [:wait_20_minutes, :call_off(:sam, 0), :approve_named(:sue, 0, :north)],
     [:revoke_technician(:ann)],
     [:revoke_supervisor(:sue)],
     [:power_failure],
@@ -497,9 +497,9 @@ test "the server answers as the model does, whatever comes between two calls for
     :hang(:ann, :north, :hydraulic),
     :approve(:sue, 2),
     :approve(:sue, 1),
-    :approve_all(:sue, 0, :north),
+    :approve_named(:sue, 0, :north),
   ]
 
   middle = between[each(0..between.size)] + between[each(0..between.size)]
-  compare(before + middle + [:approve_all(:sam, 0, :north)], reuses_key: true)
+  compare(before + middle + [:approve_named(:sam, 0, :north)], reuses_key: true)
 }

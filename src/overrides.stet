@@ -1,4 +1,4 @@
-// The routes by which two supervisors override a lock, or all of one owner's on a turbine.
+// The routes by which two supervisors override one lock, or those of an owner's that they name.
 import json { Json }
 import server/http { Request, Response, SignedIn }
 import server/verbs { Verbs }
@@ -11,7 +11,7 @@ import ./views { LockView, ReleasedView }
 pub fn add_routes(edit router: http.Router<Text>) {
   router.write("POST /turbines/:turbine/locks/:id/override", approve)
   router.write("DELETE /turbines/:turbine/locks/:id/override", call_off)
-  router.write("POST /turbines/:turbine/owners/:person/override", approve_all)
+  router.write("POST /turbines/:turbine/owners/:person/override", approve_named)
   router.background(lapses.watch)
 }
 
@@ -37,11 +37,11 @@ type LockIds = List<Text>
   where 1 <= it.size <= 50 and Set.of(it).size == it.size, "must be 1 to 50 different ids"
 
 // It names the locks that its sender saw, so that it can't reach a later one if it arrives late.
-data NewApprovals is Json { reason: NewReason, locks: LockIds }
+data NamedLocksRequest is Json { reason: NewReason, locks: LockIds }
 
-data Overrides is Json { overridden: List<ReleasedView>, locks: List<LockView> }
+data NamedLocksReply is Json { overridden: List<ReleasedView>, locks: List<LockView> }
 
-fn answer_all(
+fn answer_named(
   edit state: State,
   by: Str,
   now: Moment,
@@ -57,21 +57,21 @@ fn answer_all(
     result.status == if is_clear { 200 } else { 202 }
   }
 
-  records = board.approve_all(edit state, by, now, turbine, owner, named, reason)
+  records = board.approve_named(edit state, by, now, turbine, owner, named, reason)
   overridden = records.map(((key, record)) => views.released(state, key, record))
   locks = views.hanging_locks(state, board.locks_of_on(state, owner, turbine))
-  http.json_of(if locks.is_empty() { 200 } else { 202 }, Overrides { overridden, locks })
+  http.json_of(if locks.is_empty() { 200 } else { 202 }, NamedLocksReply { overridden, locks })
 }
 
-fn approve_all(
+fn approve_named(
   caller: SignedIn<Text>,
   request: Request,
   turbine: Str,
   person: Str,
-  new: NewApprovals,
+  new: NamedLocksRequest,
 ) -> Response {
   write_board(request, caller, (state, tx) => {
-    answer_all(edit state, tx.user_id, tx.now, turbine, person, new.locks, new.reason)
+    answer_named(edit state, tx.user_id, tx.now, turbine, person, new.locks, new.reason)
   })
 }
 

@@ -15,7 +15,7 @@ pub type Ask =
   | hang(LockKey, Label)
   | remove(LockKey)
   | approve(LockKey, Reason)
-  | approve_all(Text, Text, List<Text>)  // All of its refusals come from `find_named_locks`.
+  | approve_named(Text, Text, List<Text>)  // All of its refusals come from `find_named_locks`.
   | call_off(LockKey)
   | acknowledge(LockKey)
   | tell(LockKey, Reason)
@@ -39,7 +39,7 @@ fn answer(edit state: State, by: Str, now: Moment, ask: Ask) -> Outcome {
     :hang(key, source) => _ = board.hang(edit state, by, now, key, source)
     :remove(key) => _ = board.remove(edit state, by, now, key)
     :approve(key, reason) => _ = board.approve(edit state, by, now, key, reason)
-    :approve_all(id, owner, named) => _ = board.find_named_locks(state, by, now, id, owner, named)
+    :approve_named(id, owner, named) => _ = board.find_named_locks(state, by, now, id, owner, named)
     :call_off(key) => board.call_off(edit state, by, key)
     :acknowledge(key) => board.acknowledge(edit state, by, now, key)
     :tell(key, note) => board.tell(edit state, by, now, key, note)

@@ -13,7 +13,7 @@ type Ask =
   | hang(Source)
   | remove
   | approve(Supervisor)
-  | approve_all(Supervisor)
+  | approve_named(Supervisor)
   | call_off(Supervisor)
   | stop
   | restart
@@ -59,7 +59,7 @@ fn Site.write(edit self, ask: Ask) -> Written {
     :hang(source) => (@ann, "POST", "/turbines/t1/locks", "\{\"source\":\"{source.name}\"}")
     :remove => (@ann, "DELETE", oldest, "")
     :approve(who) => (@supervisors[Int(who)], "POST", "{oldest}/override", reason)
-    :approve_all(who) =>
+    :approve_named(who) =>
       (@supervisors[Int(who)], "POST", "/turbines/t1/owners/{id_of(@ann)}/override", naming(locks))
     :call_off(who) => (@supervisors[Int(who)], "DELETE", "{oldest}/override", "")
     :stop => (@ann, "POST", "/turbines/t1/stop", "\{\"restarts\":{restarts}}")
@@ -130,16 +130,16 @@ test "each kind of request leaves alone each kind of thing that came after it wa
     :hang(:hydraulic),
     :remove,
     :approve(:sue),
-    :approve_all(:sue),
+    :approve_named(:sue),
     :call_off(:sue),
     :stop,
     :restart,
   ]
   later: List<List<Ask>> = [
     [:hang(:hydraulic)],
-    [:hang(:hydraulic), :approve_all(:sam)],
+    [:hang(:hydraulic), :approve_named(:sam)],
     [:remove, :hang(:electrical), :approve(:sam)],
-    [:approve_all(:sue), :approve_all(:sam), :hang(:electrical)],
+    [:approve_named(:sue), :approve_named(:sam), :hang(:electrical)],
     [:remove, :restart],
     [:remove, :restart, :stop, :restart],
   ]

@@ -78,7 +78,7 @@ pub fn naming(locks: [Text], reason: Str = "The owner has left the site") -> Tex
   json.object().put("reason", reason).put("locks", ids).finish()
 }
 
-pub fn try_approve_all(
+pub fn try_approve_named(
   client: TestClient,
   turbine: Str,
   owner_id: Str,

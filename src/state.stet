@@ -96,6 +96,7 @@ pub fn Approval.is_in_time(self, now: Moment) -> Bool { @at <= now < @at + appro
 // It may have lapsed, so read it with `State.open_approval`.
 pub data Lock { owner: Text, source: Label, hung_at: Moment, approval: Approval? = none }
 
+// Whether this supervisor's own approval is open, given that they aren't revoked.
 pub fn Lock.has_approval_of(self, supervisor: Str, now: Moment) -> Bool {
   @approval is some(first) and first.supervisor == supervisor and first.is_in_time(now)
 }

@@ -16,7 +16,7 @@ data Locks is Json { locks: List<Lock> }
 data Page is Json { items: List<json.RawJson>, next: Text? }
 data Record is Json { lock: Lock }
 data Notices is Json { open_notices: Int, notices: List<Record> }
-data Overrides is Json { overridden: List<Record>, locks: List<Lock> }
+data NamedLocksReply is Json { overridden: List<Record>, locks: List<Lock> }
 
 // Starts the server, and waits until it says that it's ready.
 fn start() -> exec.Child {
@@ -197,8 +197,8 @@ fn override_by_owner(operator: web.Client, supervisors: [web.Client]) {
       })
       .sorted_by(reply => reply.status)
 
-    first = with_status(202, replies[1]).parse_json<Overrides>()
-    second = with_status(200, replies[0]).parse_json<Overrides>()
+    first = with_status(202, replies[1]).parse_json<NamedLocksReply>()
+    second = with_status(200, replies[0]).parse_json<NamedLocksReply>()
     if first.locks != locks or second.overridden.map(record => record.lock) != locks {
       panic("a call didn't cover just its owner's locks")
     }
