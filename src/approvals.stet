@@ -18,19 +18,15 @@ pub fn approve(
   // A supervisor can always approve a lock that's on, unless their own approval is still open.
   claim succeeds
     == (is_a(old state, by, :supervisor)
-      and (old state).locks.row(key) is some(hung)
-      and not (hung.approval is some(own)
-        and own.supervisor == by
-        and own.at <= now < own.at + 30m))
+      and (old state).locks.row(key) is not none
+      and awaits(old state, key, by, now))
 
   // A second supervisor who agrees within 30 minutes always takes the lock off, and nothing else
   // does.
   claim (succeeds and result is :overridden(_))
     == (is_a(old state, by, :supervisor)
-      and (old state).locks.row(key)?.approval is some(earlier)
-      and earlier.supervisor != by
-      and is_a(old state, earlier.supervisor, :supervisor)
-      and earlier.at <= now < earlier.at + 30m)
+      and approver(old state, key, now) is some(earlier)
+      and earlier != by)
 
   // The approval is saved with its reason, for this lock alone.
   claim if succeeds {
@@ -144,7 +140,9 @@ pub fn approve_named(
   claim identical(state.turbines, (old state).turbines)
   claim identical(state.people, (old state).people)
 
-  // However late the call arrives, it does nothing to a lock that it doesn't name.
+  // The next two follow from the claims above, but state the harm without `awaits` or `has_taken`,
+  // so that a slip in those can't hide it. However late the call arrives, it does nothing to a lock
+  // that it doesn't name.
   claim every key: LockKey {
     if not named.has(key.1) { is_untouched(old state, state, key) }
   }

@@ -71,11 +71,10 @@ pub fn stop(edit state: State, by: Str, now: Moment, turbine_id: Str, restarts: 
     })
   }
 
-  // It never undoes a restart that its sender didn't know of.
-  claim if restarts < (old state).restarts.count_under(turbine_id) { identical(state, old state) }
-
-  // It touches no lock and no other turbine, and a refusal touches nothing.
+  // A refusal touches nothing, so a stop never undoes a restart that its sender didn't know of.
   claim if fails { identical(state, old state) }
+
+  // It touches no lock and no other turbine.
   claim state.turbines.differs_only_at((old state).turbines, turbine_id)
   claim identical(state, State { ..old state, turbines: state.turbines })
 
@@ -309,7 +308,6 @@ pub fn restart(edit state: State, by: Str, now: Moment, turbine_id: Str) -> Rest
       and (old state).locks.count_under(turbine_id) == 0)
 
   // A grant leaves the turbine running, so that `hang` refuses whoever comes next.
-  claim if succeeds and result is :granted { not is_stopped(state, turbine_id) }
   claim if succeeds and result is :granted and (old state).turbines.row(turbine_id) is some(was) {
     state.turbines.row(turbine_id)
       == some(Turbine { sources: was.sources, status: :running, since: now, set_by: by })
