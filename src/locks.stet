@@ -2,9 +2,9 @@
 import error
 import json { Json }
 import server/http { Request, Response, SignedIn }
-import server/rate
 import server/verbs { Verbs }
 import ./board
+import ./lock_limit { with_lock_limit }
 import ./paging { Page, Wanted }
 import ./state { LockKey, Label, State }
 import ./storage { database, write_board }
@@ -75,35 +75,15 @@ fn notice_refusal(state: State, person_id: Str) -> Refusal {
   Refusal { error: "notice_open", message, open_notices, notices }
 }
 
-// Each lock ends up in the history for good, and a full store takes nobody's lock. This is far more
-// than a person hangs, and holds a runaway client to about a megabyte a day.
-const locks_per_technician = rate.Rate { name: "locks", n: 10_000, per: 24h, burst: 10_000 }
-
 fn hang(caller: SignedIn<Text>, request: Request, turbine: Str, new: NewLock) -> Response {
-  receipt = rate.try_charge(locks_per_technician, caller.id, 1) else fail error.with_retry_after(
-    error.new(429, "You've hung too many locks. This one is NOT hung.", code: "too_many"),
-    Duration.from_ms(rate.remaining(locks_per_technician, caller.id).wait_ms),
-  )
-
-  response = write_board(request, caller, (state, tx) => {
+  with_lock_limit(caller.id, () => write_board(request, caller, (state, tx) => {
     tx.allow_when_full()
     key = (Text(turbine), tx.new_id())
     match board.hang(edit state, tx.user_id, tx.now, key, new.source) {
       :hung(lock) => http.json_of(201, views.hanging_lock(state, key, lock))
       :notice_open => http.json(409, json.encode(notice_refusal(state, tx.user_id)))
     }
-  }) catch refusal {
-    rate.refund(locks_per_technician, take receipt)
-    fail refusal
-  }
-
-  if response.status == 201 {
-    rate.commit(take receipt)
-  } else {
-    rate.refund(locks_per_technician, take receipt)
-  }
-
-  response
+  }))
 }
 
 fn remove(caller: SignedIn<Text>, request: Request, turbine: Str, id: Str) -> Response {
