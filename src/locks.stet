@@ -104,7 +104,6 @@ fn history(
   database.read(request, state => {
     _ = board.find_turbine(state, turbine)
     rows = state.released.all().under(turbine).reversed()
-    page = rows.page(wanted.from, wanted.limit, (key, record) => views.released(state, key, record))
-    Page { items: page.items, next: page.next }
+    wanted.page_of(rows, (key, record) => views.released(state, key, record))
   })
 }

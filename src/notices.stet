@@ -17,10 +17,7 @@ pub fn add_routes(edit router: http.Router<Text>) {
 // The whole site's open notices, oldest override first.
 fn list(_: SignedIn<Text>, request: Request, wanted: Wanted) -> Page<ReleasedView> {
   database.read(request, state => {
-    page = state.notices
-      .all_by(it => it.position)
-      .page(wanted.from, wanted.limit, (key, _) => views.notice(state, key))
-    Page { items: page.items, next: page.next }
+    wanted.page_of(state.notices.all_by(it => it.position), (key, _) => views.notice(state, key))
   })
 }
 

@@ -44,8 +44,7 @@ fn show_self(caller: SignedIn<Text>) -> PersonView {
 
 fn list(_: Staff<Text>, request: Request, wanted: Wanted) -> Page<PersonView> {
   database.read(request, state => {
-    page = state.people.all().page(wanted.from, wanted.limit, (id, person) => view_of(id, person))
-    Page { items: page.items, next: page.next }
+    wanted.page_of(state.people.all(), (id, person) => view_of(id, person))
   })
 }
 

@@ -113,7 +113,6 @@ fn list(_: SignedIn<Text>, request: Request, turbine: Str, wanted: Wanted) -> Pa
   database.read(request, state => {
     _ = board.find_turbine(state, turbine)
     rows = state.restarts.all().under(turbine).reversed()
-    page = rows.page(wanted.from, wanted.limit, (key, grant) => views.grant(state, key.1, grant))
-    Page { items: page.items, next: page.next }
+    wanted.page_of(rows, (key, grant) => views.grant(state, key.1, grant))
   })
 }

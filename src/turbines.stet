@@ -23,9 +23,7 @@ fn view_of(state: State, id: Str) -> TurbineView {
 
 fn list(_: SignedIn<Text>, request: Request, wanted: Wanted) -> Page<TurbineView> {
   database.read(request, state => {
-    page = state.turbines.all()
-      .page(wanted.from, wanted.limit, (id, turbine) => views.turbine(state, id, turbine))
-    Page { items: page.items, next: page.next }
+    wanted.page_of(state.turbines.all(), (id, turbine) => views.turbine(state, id, turbine))
   })
 }
 
