@@ -5,7 +5,7 @@ part approvals
 import error
 import ./access
 import ./state {
-  Approval, Grant, Label, Lock, LockKey, Notice, Reason, Released, Role, State, Turbine,
+  Approval, Restart, Label, Lock, LockKey, Notice, Reason, Released, Role, State, Turbine,
 }
 
 // This is far more than a crew hangs, and keeps a list of them all small enough to send.
@@ -298,9 +298,9 @@ pub fn tell(edit state: State, by: Str, now: Moment, key: LockKey, note: Reason)
   close_notice(edit state, key, :told(by, note, now))
 }
 
-pub type Restart = granted | locks_remain(List<(LockKey, Lock)>)
+pub type RestartOutcome = granted | locks_remain(List<(LockKey, Lock)>)
 
-pub fn restart(edit state: State, by: Str, now: Moment, turbine_id: Str) -> Restart {
+pub fn restart(edit state: State, by: Str, now: Moment, turbine_id: Str) -> RestartOutcome {
   // An operator's restart of a stopped turbine is granted exactly when no lock is on it.
   claim (succeeds and result is :granted)
     == (is_a(old state, by, :operator)
@@ -317,7 +317,7 @@ pub fn restart(edit state: State, by: Str, now: Moment, turbine_id: Str) -> Rest
   claim if succeeds and result is :granted {
     next = (old state).restarts.count_under(turbine_id) + 1
     state.restarts.count_under(turbine_id) == next
-      and state.restarts.row((turbine_id, next)) == some(Grant { operator: by, at: now })
+      and state.restarts.row((turbine_id, next)) == some(Restart { operator: by, at: now })
       and state.restarts.differs_only_at((old state).restarts, (turbine_id, next))
   }
 
@@ -350,6 +350,6 @@ pub fn restart(edit state: State, by: Str, now: Moment, turbine_id: Str) -> Rest
 
   state.turbines.put(turbine_id, Turbine { ..turbine, status: :running, since: now, set_by: by })
   number = count_restarts(state, turbine_id) + 1
-  state.restarts.insert((turbine_id, number), Grant { operator: by, at: now })
+  state.restarts.insert((turbine_id, number), Restart { operator: by, at: now })
   :granted
 }

@@ -63,16 +63,21 @@ fn list_own(caller: SignedIn<Text>, request: Request) -> OwnLocks {
 data NewLock is Json { source: Label }
 
 // This is the server's usual error, with the notices added.
-data Refusal is Json { error: Text, message: Text, open_notices: Int, notices: List<ReleasedView> }
+data NoticeRefusal is Json {
+  error: Text,
+  message: Text,
+  open_notices: Int,
+  notices: List<ReleasedView>,
+}
 
-fn notice_refusal(state: State, person_id: Str) -> Refusal {
+fn notice_refusal(state: State, person_id: Str) -> NoticeRefusal {
   notices = views.first_open_notices(state, person_id)
   oldest = notices[0].lock
   message =
     "Your lock on {oldest.turbine} {oldest.source} was overridden, and no longer protects you. "
       + "Acknowledge each open notice first. Your new lock is NOT hung."
   open_notices = board.count_open_notices(state, person_id)
-  Refusal { error: "notice_open", message, open_notices, notices }
+  NoticeRefusal { error: "notice_open", message, open_notices, notices }
 }
 
 fn hang(caller: SignedIn<Text>, request: Request, turbine: Str, new: NewLock) -> Response {

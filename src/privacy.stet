@@ -2,13 +2,13 @@
 // stored beside their name. Nothing calls this code.
 import error
 import ./board
-import ./state { Grant, Label, Lock, LockKey, Person, Reason, Released, State, Turbine }
-import ./views { GrantView, LockView, ReleasedView, TurbineView }
+import ./state { Restart, Label, Lock, LockKey, Person, Reason, Released, State, Turbine }
+import ./views { RestartView, LockView, ReleasedView, TurbineView }
 
 // The views in views.stet, and the decisions in board.stet. Add a case for each new one.
 pub type Ask =
   | show_turbine(Text, Turbine)
-  | show_grant(Int, Grant)
+  | show_restart(Int, Restart)
   | show_lock(LockKey, Lock)
   | show_record(LockKey, Released)
   | stop(Text, Int)
@@ -23,7 +23,7 @@ pub type Ask =
 
 type Outcome =
   | turbine(TurbineView)
-  | grant(GrantView)
+  | restart(RestartView)
   | lock(LockView)
   | record(ReleasedView)
   | accepted
@@ -32,7 +32,7 @@ type Outcome =
 fn answer(edit state: State, by: Str, now: Moment, ask: Ask) -> Outcome {
   match ask {
     :show_turbine(id, turbine) => return :turbine(views.turbine(state, id, turbine))
-    :show_grant(number, grant) => return :grant(views.grant(state, number, grant))
+    :show_restart(number, restart) => return :restart(views.restart(state, number, restart))
     :show_lock(key, lock) => return :lock(views.hanging_lock(state, key, lock))
     :show_record(key, record) => return :record(views.released(state, key, record))
     :stop(id, restarts) => board.stop(edit state, by, now, id, restarts)

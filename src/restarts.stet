@@ -6,7 +6,7 @@ import ./board
 import ./paging { Page, Wanted }
 import ./state { Lock, LockKey, State }
 import ./storage { database, write_board }
-import ./views { GrantView, LockView }
+import ./views { RestartView, LockView }
 
 pub fn add_routes(edit router: http.Router<Text>) {
   router.write("POST /turbines/:turbine/restart", restart)
@@ -14,7 +14,7 @@ pub fn add_routes(edit router: http.Router<Text>) {
 }
 
 // This is the server's usual error, with the locks added.
-data Refusal is Json { error: Text, message: Text, locks: List<LockView> }
+data RestartRefusal is Json { error: Text, message: Text, locks: List<LockView> }
 
 // Each owner's name, once. Two owners may share a name, if one of them has been revoked.
 fn owner_names(locks: [LockView]) -> List<Text> {
@@ -43,7 +43,7 @@ fn sentence(names: [Text]) -> Text {
 }
 
 // The refusal shows each lock on the turbine under its owner's name, and its message has that name.
-spec fn names_every_lock(sent: Refusal, state: State, turbine: Str) -> Bool {
+spec fn names_every_lock(sent: RestartRefusal, state: State, turbine: Str) -> Bool {
   every key: LockKey {
     if key.0 == turbine and state.locks.row(key) is some(lock) {
       any view in sent.locks {
@@ -53,14 +53,14 @@ spec fn names_every_lock(sent: Refusal, state: State, turbine: Str) -> Bool {
   }
 }
 
-spec fn shows_no_other_lock(sent: Refusal, state: State, turbine: Str) -> Bool {
+spec fn shows_no_other_lock(sent: RestartRefusal, state: State, turbine: Str) -> Bool {
   every view in sent.locks {
     key = (view.turbine, view.id)
     key.0 == turbine and state.locks.row(key) is some(lock) and views.shows(state, view, key, lock)
   }
 }
 
-fn refusal(state: State, rows: [(LockKey, Lock)]) -> Refusal {
+fn refusal(state: State, rows: [(LockKey, Lock)]) -> RestartRefusal {
   claim result.error == "locks_remain"
   claim result.locks.size == rows.size
   claim every at, row in rows {
@@ -69,7 +69,7 @@ fn refusal(state: State, rows: [(LockKey, Lock)]) -> Refusal {
   }
 
   locks = views.hanging_locks(state, rows)
-  Refusal { error: "locks_remain", message: sentence(owner_names(locks)), locks }
+  RestartRefusal { error: "locks_remain", message: sentence(owner_names(locks)), locks }
 }
 
 fn answer(edit state: State, by: Str, now: Moment, turbine: Str) -> Response {
@@ -89,7 +89,7 @@ fn answer(edit state: State, by: Str, now: Moment, turbine: Str) -> Response {
 
   // The bytes of a 409 name whose locks remain.
   claim if succeeds and result.status != 200 {
-    any sent: Refusal {
+    any sent: RestartRefusal {
       result.bytes() is some(body)
         and json.spells(body, sent)
         and sent.error == "locks_remain"
@@ -109,10 +109,10 @@ fn restart(caller: SignedIn<Text>, request: Request, turbine: Str) -> Response {
 }
 
 // The restarts that a turbine has been granted, latest first.
-fn list(_: SignedIn<Text>, request: Request, turbine: Str, wanted: Wanted) -> Page<GrantView> {
+fn list(_: SignedIn<Text>, request: Request, turbine: Str, wanted: Wanted) -> Page<RestartView> {
   database.read(request, state => {
     _ = board.find_turbine(state, turbine)
     rows = state.restarts.all().under(turbine).reversed()
-    wanted.page_of(rows, (key, grant) => views.grant(state, key.1, grant))
+    wanted.page_of(rows, (key, record) => views.restart(state, key.1, record))
   })
 }

@@ -146,7 +146,7 @@ fn guard_stops_and_restarts(before: State, after: State, edit tx: Tx) {
     number = before.restarts.count_under(id) + 1
     not is_restarted(before, after, id)
       or (after.restarts.count_under(id) == number
-        and after.restarts.get((id, number)) == some(Grant { operator: tx.user_id, at: tx.now }))
+        and after.restarts.get((id, number)) == some(Restart { operator: tx.user_id, at: tx.now }))
   })
 
   kept_restart_recorded = tx.keeps_rule(
@@ -155,13 +155,13 @@ fn guard_stops_and_restarts(before: State, after: State, edit tx: Tx) {
   )
   proved require kept_restart_recorded
 
-  records_only_grants = after.restarts.all_changes(before.restarts, ((id, _), was, _) => {
+  records_only_restarts = after.restarts.all_changes(before.restarts, ((id, _), was, _) => {
     was is none and is_restarted(before, after, id)
   })
 
-  kept_records_only_grants =
-    tx.keeps_rule("the record only gains restarts as they're granted", records_only_grants)
-  proved require kept_records_only_grants
+  kept_records_only_restarts =
+    tx.keeps_rule("the record only gains restarts as they're granted", records_only_restarts)
+  proved require kept_records_only_restarts
 
   status_signed = after.turbines.all_changes(before.turbines, (_, was, new) => match (was, new) {
     (none, some(turbine)) => turbine.status is :running and turbine.set_by is none

@@ -70,10 +70,10 @@ pub Status is Json
 pub data Turbine { sources: Sources, status: Status, since: Moment, set_by: Text? = none }
 
 // A turbine's id, and then which of its restarts this is, counting from 1.
-pub type GrantKey = (Text, Int)
+pub type RestartKey = (Text, Int)
 
 // The record of a restart that was granted.
-pub data Grant { operator: Text, at: Moment }
+pub data Restart { operator: Text, at: Moment }
 
 // A turbine's id, and then the lock's. Each lock that's hung gets a new id.
 pub type LockKey = (Text, Text)
@@ -155,7 +155,7 @@ pub type State {
   pub locks: store.Table<LockKey, Lock, store.InMemory, LockIndexes> = store.Table(),
   pub released: store.Table<LockKey, Released, store.InMemory, ReleasedIndexes> = store.Table(),
   pub notices: store.Table<LockKey, Notice, store.InMemory, NoticeIndexes> = store.Table(),
-  pub restarts: store.Table<GrantKey, Grant> = store.Table(),
+  pub restarts: store.Table<RestartKey, Restart> = store.Table(),
 }
 
 pub State is store.Tables

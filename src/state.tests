@@ -129,11 +129,11 @@ fn set_running(edit state: State) {
   state.turbines.put("t1", Turbine { ..turbine(:running), set_by: "olga" })
 }
 
-fn grant_to(operator: Str) -> Grant { Grant { operator, at: Moment.epoch() } }
+fn restart_by(operator: Str) -> Restart { Restart { operator, at: Moment.epoch() } }
 
-fn restart(edit state: State, number: Int = 1, grant: Grant = grant_to("olga")) {
+fn restart(edit state: State, number: Int = 1, record: Restart = restart_by("olga")) {
   set_running(edit state)
-  state.restarts.put(("t1", number), grant)
+  state.restarts.put(("t1", number), record)
 }
 
 test "a turbine runs only with no lock on it" {
@@ -150,7 +150,7 @@ test "only an operator restarts a turbine" {
 // The stopped board, where t1 has had one restart.
 fn restarted_board() -> State {
   var state = stopped_board()
-  state.restarts.insert(("t1", 1), grant_to("olga"))
+  state.restarts.insert(("t1", 1), restart_by("olga"))
   state
 }
 
@@ -162,7 +162,7 @@ test "every restart goes on record under the next number, with who and when" {
     expect broken_by("olga", restarted_board(), state => restart(edit state, number)) == rule
   }
 
-  for forged in [grant_to("sue"), Grant { ..grant_to("olga"), at: Moment.epoch() - 1ms }] {
+  for forged in [restart_by("sue"), Restart { ..restart_by("olga"), at: Moment.epoch() - 1ms }] {
     expect broken_by("olga", restarted_board(), state => restart(edit state, 2, forged)) == rule
   }
 
@@ -175,10 +175,11 @@ test "the record only gains restarts as they're granted" {
   rule = "the record only gains restarts as they're granted"
   before = restarted_board()
   expect broken_by("olga", before, state => state.restarts.remove(("t1", 1))) == rule
-  expect broken_by("olga", before, state => state.restarts.put(("t1", 2), grant_to("olga"))) == rule
+  expect broken_by("olga", before, state => state.restarts.put(("t1", 2), restart_by("olga")))
+    == rule
   expect broken_by("olga", before, state => {
     restart(edit state, 2)
-    state.restarts.put(("t1", 1), grant_to("sue"))
+    state.restarts.put(("t1", 1), restart_by("sue"))
   }) == rule
 }
 

@@ -2,7 +2,9 @@
 // row isn't sent by accident.
 import json { Json }
 import ./board
-import ./state { approval_window, Approval, Grant, Lock, LockKey, Released, State, Status, Turbine }
+import ./state {
+  approval_window, Approval, Restart, Lock, LockKey, Released, State, Status, Turbine,
+}
 
 pub data Who is Json { id: Text, name: Text }
 
@@ -46,13 +48,13 @@ pub fn turbine(state: State, id: Str, stored: Turbine) -> TurbineView {
   }
 }
 
-pub data GrantView is Json { number: Int, by: Who, at: Moment }
+pub data RestartView is Json { number: Int, by: Who, at: Moment }
 
-pub fn grant(state: State, number: Int, stored: Grant) -> GrantView {
+pub fn restart(state: State, number: Int, stored: Restart) -> RestartView {
   claim result.number == number and result.at == stored.at
   claim is_named(state, stored.operator, result.by)
 
-  GrantView { number, by: who(state, stored.operator), at: stored.at }
+  RestartView { number, by: who(state, stored.operator), at: stored.at }
 }
 
 pub data ApprovalView is Json { supervisor: Who, reason: Text, at: Moment }
