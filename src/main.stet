@@ -8,18 +8,19 @@ import system
 import server/config
 import server/http
 import server/saved_state
+import ./lapses
 import ./locks
 import ./notices
 import ./overrides
 import ./people
-import ./privacy
+import ./privacy  // Nothing calls it, but importing it makes its claim one of the program's.
 import ./restarts
 import ./state { admin_level }
 import ./storage { database, store_options }
 import ./turbines
 import ./upgrade
 
-fn add_routes(edit router: http.Router<Text>) {
+fn add_routes_and_tasks(edit router: http.Router<Text>) {
   people.add_routes(edit router)
   turbines.add_routes(edit router)
   locks.add_routes(edit router)
@@ -27,6 +28,8 @@ fn add_routes(edit router: http.Router<Text>) {
   notices.add_routes(edit router)
   restarts.add_routes(edit router)
   router.health("/healthz", () => true)
+
+  router.background(lapses.watch)
 }
 
 fn read_admin_token() -> keys.Key {
@@ -56,7 +59,7 @@ fn main() {
         http_config,
         request => people.sign_in(request, admin_token),
         http.coded_errors,
-        add_routes,
+        add_routes_and_tasks,
         store: database.upkeep(),
       )
     })

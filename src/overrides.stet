@@ -3,7 +3,6 @@ import json { Json }
 import server/http { Request, Response, SignedIn }
 import server/verbs { Verbs }
 import ./board
-import ./lapses
 import ./state { NewReason, Reason, State, LockKey }
 import ./storage { write_board }
 import ./views { LockView, ReleasedView }
@@ -12,7 +11,6 @@ pub fn add_routes(edit router: http.Router<Text>) {
   router.write("POST /turbines/:turbine/locks/:id/override", approve)
   router.write("DELETE /turbines/:turbine/locks/:id/override", call_off)
   router.write("POST /turbines/:turbine/owners/:person/override", approve_named)
-  router.background(lapses.watch)
 }
 
 data NewApproval is Json { reason: NewReason }
