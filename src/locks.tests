@@ -1,8 +1,8 @@
 import json
 import server/scenarios { kill, move_clock, start, wait }
 import ./scenes {
-  add_stopped_turbine, add_turbine, admin, enrolled, hung, id_of, is_refusal, revoke_token,
-  try_restart, lock_paths, owners, try_approve, try_hang, try_stop, with_server,
+  add_stopped_turbine, add_turbine, admin, enrolled, hung, id_of, is_refusal, lock_paths, owners,
+  revoke_token, try_approve, try_hang, try_restart, with_server,
 }
 
 with scenarios
@@ -159,9 +159,7 @@ test "a technician locks out 200 of the largest turbines at once, and then has t
 
     sources = List.filled_by(50, n => "s{n}")
     for n in 0..200 {
-      body = json.object().put("id", "t{n}").put("sources", sources).finish()
-      expect admin().post("/turbines", body).status() == 201
-      expect try_stop(ann, "t{n}", restarts: 0).status() == 200
+      add_stopped_turbine("t{n}", ann, sources)
       for source in sources { expect try_hang(ann, "t{n}", source).status() == 201 }
     }
 

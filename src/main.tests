@@ -5,9 +5,9 @@ import server/access_test { Customer }
 import server/request_search
 import server/scenarios { Reply, anonymous, fill_in_path, power_loss, served_routes, start }
 import ./scenes {
-  add_stopped_turbine, add_turbine, admin, enrolled, hung, is_refusal, owners, try_approve,
-  try_enroll, try_hang, try_restart, try_stop, with_server, revoke_token, try_acknowledge, try_tell,
-  id_of, try_approve_named, naming,
+  add_stopped_turbine, add_turbine, admin, enrolled, hung, id_of, is_refusal, naming, owners,
+  revoke_token, try_acknowledge, try_approve, try_approve_named, try_hang, try_restart, try_stop,
+  try_tell, with_server,
 }
 
 with scenarios
@@ -111,7 +111,7 @@ test "whatever fails, an acknowledged call-off or revocation leaves no approval 
     add_stopped_turbine("t1", ann)
     lock = hung(ann, "t1", "electrical")
     expect try_approve(sue, lock).status() == 202
-    (by, path) = each((sam, "{lock}/override"), (admin(), "/people/{sue.get("/me").text_at("id")}"))
+    (by, path) = each((sam, "{lock}/override"), (admin(), "/people/{id_of(sue)}"))
     withdrawn = simulate(() => by.delete(path))
 
     power_loss()

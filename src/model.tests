@@ -3,8 +3,8 @@
 // approvals of each, and a notice for every override.
 import server/scenarios { Reply, TestClient, kill, move_clock, power_loss, start, wait }
 import ./scenes {
-  add_stopped_turbine, enrolled, is_refusal, revoke_token, try_approve, try_hang, try_restart,
-  try_acknowledge, try_approve_named, try_tell, try_stop, with_server,
+  add_stopped_turbine, enrolled, id_of, is_refusal, revoke_token, try_acknowledge, try_approve,
+  try_approve_named, try_hang, try_restart, try_stop, try_tell, with_server,
 }
 
 with scenarios
@@ -157,7 +157,7 @@ fn Model.enroll(edit self, name: Str, role: Str) {
     client = client.with_header("idempotency-key", "the-same-key")
   }
 
-  @crew[name] = Member { who: Who { id: client.get("/me").text_at("id"), name }, client }
+  @crew[name] = Member { who: Who { id: id_of(client), name }, client }
 }
 
 fn Model.revoke(edit self, name: Str, role: Str) {

@@ -3,35 +3,11 @@ import server/scenarios {
   TestClient, checkpoint, kill, move_clock, power_loss, set_disk_fault, start, wait,
 }
 import ./scenes {
-  add_stopped_turbine, admin, enrolled, fifty_locks, fill_disk, hung, is_refusal, lock_paths,
-  try_restart, record_paths, try_acknowledge, try_approve, try_hang, revoke_token, try_tell,
-  try_stop, with_server,
+  Site, admin, enrolled, fifty_locks, fill_disk, hung, id_of, is_refusal, lock_paths, record_paths,
+  revoke_token, try_acknowledge, try_approve, try_hang, try_restart, try_stop, try_tell, with_site,
 }
 
 with scenarios
-
-data Site { ann: TestClient, bo: TestClient, sue: TestClient, sam: TestClient, olga: TestClient }
-
-// Turbines t7 and t8 are both stopped.
-fn with_site(scene: fn(Site)) {
-  with_server(() => {
-    site = Site {
-      ann: enrolled("Ann", "technician"),
-      bo: enrolled("Bo", "technician"),
-      sue: enrolled("Sue", "supervisor"),
-      sam: enrolled("Sam", "supervisor"),
-      olga: enrolled("Olga", "operator"),
-    }
-
-    for id in ["t7", "t8"] { add_stopped_turbine(id, site.olga) }
-    scene(site)
-  })
-}
-
-fn Site.override(self, lock: Str, reason: Str = "Gone home") {
-  expect try_approve(@sue, lock, reason).status() == 202
-  expect try_approve(@sam, lock, reason).status() == 200
-}
 
 fn open_on_site() -> List<Text> { record_paths(admin().get("/notices?limit=200"), "items") }
 
@@ -373,7 +349,7 @@ test "from an override to the next lock, for an owner who is there and one who h
     }
 
     // 6. A supervisor closes a revoked owner's, which is nothing to someone new in that name.
-    old_id = bo.get("/me").text_at("id")
+    old_id = id_of(bo)
     revoke_token(bo)
     new_bo = enrolled("Bo", "technician")
     site.override(d)

@@ -1,39 +1,13 @@
 // Tests of the route that overrides the named locks of one owner on a turbine.
-import json
 import tasks
 import server/scenarios { Reply, TestClient, kill, move_clock, power_loss, start }
 import ./scenes {
-  add_stopped_turbine, admin, enrolled, fifty_locks, fill_disk, hung, id_of, is_refusal, lock_paths,
-  owners, record_paths, revoke_token, try_approve, try_approve_named, try_acknowledge, try_hang,
-  try_restart, try_stop, with_server,
+  Site, add_stopped_turbine, admin, enrolled, fifty_locks, fill_disk, hung, id_of, is_refusal,
+  lock_paths, owners, record_paths, revoke_token, site_sources, try_acknowledge, try_approve,
+  try_approve_named, try_hang, try_restart, with_site,
 }
 
 with scenarios
-
-data Site { ann: TestClient, bo: TestClient, sue: TestClient, sam: TestClient, olga: TestClient }
-
-const sources: List<Text> = ["electrical", "hydraulic", "rotor"]
-
-// Turbines t7 and t8 are both stopped.
-fn with_site(scene: fn(Site)) {
-  with_server(() => {
-    site = Site {
-      ann: enrolled("Ann", "technician"),
-      bo: enrolled("Bo", "technician"),
-      sue: enrolled("Sue", "supervisor"),
-      sam: enrolled("Sam", "supervisor"),
-      olga: enrolled("Olga", "operator"),
-    }
-
-    for id in ["t7", "t8"] {
-      body = json.object().put("id", id).put("sources", sources).finish()
-      expect admin().post("/turbines", body).status() == 201
-      expect try_stop(site.olga, id, restarts: 0).status() == 200
-    }
-
-    scene(site)
-  })
-}
 
 fn locks_on(turbine: Str) -> Reply { admin().get("/turbines/{turbine}/locks") }
 
@@ -238,7 +212,8 @@ test "calling again approves a new lock, and extends no approval" {
 
 test "one call completes a lock's approval, gives another its first and leaves the caller's own" {
   with_site(site => {
-    [sues, sams, neither] = sources.map(source => hung(site.ann, "t7", source)) else panic("three")
+    [sues, sams, neither] =
+      site_sources.map(source => hung(site.ann, "t7", source)) else panic("three")
     expect try_approve(site.sue, sues, "One").status() == 202
     expect try_approve(site.sam, sams, "One").status() == 202
     reply = try_approve_named(site.sam, "t7", id_of(site.ann), [sues, sams, neither], "All")
@@ -281,7 +256,7 @@ test "a call for t7 leaves the owner's lock on t70 alone" {
 test "whatever fails, a call is saved whole or not at all" {
   set_time_limit(5m)
   with_site(site => {
-    (ann_id, locks) = (id_of(site.ann), sources.map(source => hung(site.ann, "t7", source)))
+    (ann_id, locks) = (id_of(site.ann), site_sources.map(source => hung(site.ann, "t7", source)))
     for lock in locks[..2] { expect try_approve(site.sue, lock).status() == 202 }
 
     // Long reasons make the change span several of the disk's blocks.
@@ -302,7 +277,7 @@ test "whatever fails, a call is saved whole or not at all" {
 
 test "of three calls that arrive together from two supervisors, one takes the locks off" {
   with_site(site => {
-    (ann_id, locks) = (id_of(site.ann), sources.map(source => hung(site.ann, "t7", source)))
+    (ann_id, locks) = (id_of(site.ann), site_sources.map(source => hung(site.ann, "t7", source)))
     callers = [site.sue, site.sam, site.sue]
     replies = simulate(only: [], () => {
       tasks.map_index(3, at => try_approve_named(callers[at], "t7", ann_id, locks))

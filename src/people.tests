@@ -110,12 +110,12 @@ test "a revoked token stops working, and the name can be enrolled again as someo
   with_server(() => {
     ann = enrolled("Ann", "technician")
     expect ann.get("/me").text_at("role") == "technician"
-    id = ann.get("/me").text_at("id")
+    id = id_of(ann)
     expect ann.delete("/people/{id}").status() == 403
 
     revoke_token(ann)
     expect ann.get("/me").status() == 401
-    expect enrolled("Ann", "technician").get("/me").text_at("id") != id
+    expect id_of(enrolled("Ann", "technician")) != id
     expect admin().delete("/people/nobody").status() == 404
   })
 }

@@ -2,7 +2,7 @@
 import server/rules
 import server/scenarios { anonymous, as_user, checkpoint, fill_in_path, served_routes }
 import ./scenes {
-  add_stopped_turbine, admin, admin_token, enrolled, hung, naming, try_approve, try_enroll,
+  add_stopped_turbine, admin, admin_token, enrolled, hung, id_of, naming, try_approve, try_enroll,
   try_hang, with_server,
 }
 
@@ -73,10 +73,7 @@ test "the log says who was revoked, and which lock came off" {
     turbine = "t".repeat(64)
     add_stopped_turbine(turbine, ann)
     lock = hung(ann, turbine, "electrical")
-    for (by, path, status) in [
-      (ann, lock, 200),
-      (admin(), "/people/{ann.get("/me").text_at("id")}", 204),
-    ] {
+    for (by, path, status) in [(ann, lock, 200), (admin(), "/people/{id_of(ann)}", 204)] {
       since = checkpoint()
       expect by.delete(path).status() == status
       expect since.was_logged(path)

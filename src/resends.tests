@@ -1,7 +1,7 @@
 // A request may arrive late, or many times. These tests draw such histories, and check that no
 // request acts on what happened after it was written.
 import server/scenarios { Reply, TestClient, kill, start }
-import ./scenes { add_stopped_turbine, admin, enrolled, id_of, lock_paths, naming, with_server }
+import ./scenes { Site, admin, id_of, lock_paths, naming, with_site }
 
 with scenarios
 
@@ -34,36 +34,38 @@ data Written {
   restarts: Int,
 }
 
-type Site {
-  ann: TestClient,
-  olga: TestClient,
-  supervisors: List<TestClient>,
-  written: List<Written> = [],
+type History { site: Site, written: List<Written> = [] }
+
+fn History.supervisor(self, who: Supervisor) -> TestClient {
+  match who {
+    :sue => @site.sue
+    :sam => @site.sam
+  }
 }
 
 // Each hanging lock's path, and all that the board shows of it.
 fn hanging() -> Map<Text, Text> {
-  reply = admin().get("/turbines/t1/locks")
+  reply = admin().get("/turbines/t7/locks")
   var shown = Map<Text, Text>()
   for at, path in lock_paths(reply) { shown[path] = reply.json_at("locks.{at}") }
   shown
 }
 
-fn turbine() -> Reply { admin().get("/turbines/t1") }
+fn turbine() -> Reply { admin().get("/turbines/t7") }
 
-fn Site.write(edit self, ask: Ask) -> Written {
+fn History.write(edit self, ask: Ask) -> Written {
   (locks, restarts) = (hanging().keys(), turbine().int_at("restarts"))
-  oldest: Text = locks.first() else "/turbines/t1/locks/none"
+  oldest: Text = locks.first() else "/turbines/t7/locks/none"
   reason = `{"reason":"Ann went home"}`
   (by, method, path, body): (TestClient, Text, Text, Text) = match ask {
-    :hang(source) => (@ann, "POST", "/turbines/t1/locks", "\{\"source\":\"{source.name}\"}")
-    :remove => (@ann, "DELETE", oldest, "")
-    :approve(who) => (@supervisors[Int(who)], "POST", "{oldest}/override", reason)
+    :hang(source) => (@site.ann, "POST", "/turbines/t7/locks", "\{\"source\":\"{source.name}\"}")
+    :remove => (@site.ann, "DELETE", oldest, "")
+    :approve(who) => (@supervisor(who), "POST", "{oldest}/override", reason)
     :approve_named(who) =>
-      (@supervisors[Int(who)], "POST", "/turbines/t1/owners/{id_of(@ann)}/override", naming(locks))
-    :call_off(who) => (@supervisors[Int(who)], "DELETE", "{oldest}/override", "")
-    :stop => (@ann, "POST", "/turbines/t1/stop", "\{\"restarts\":{restarts}}")
-    :restart => (@olga, "POST", "/turbines/t1/restart", "")
+      (@supervisor(who), "POST", "/turbines/t7/owners/{id_of(@site.ann)}/override", naming(locks))
+    :call_off(who) => (@supervisor(who), "DELETE", "{oldest}/override", "")
+    :stop => (@site.ann, "POST", "/turbines/t7/stop", "\{\"restarts\":{restarts}}")
+    :restart => (@site.olga, "POST", "/turbines/t7/restart", "")
   }
 
   request = Written { by, method, path, body, locks, restarts }
@@ -71,7 +73,7 @@ fn Site.write(edit self, ask: Ask) -> Written {
   request
 }
 
-fn Site.deliver(self, request: Written) {
+fn History.deliver(self, request: Written) {
   (before, was) = (hanging(), turbine())
   _ = request.by.call(request.method, request.path, request.body)
   after = hanging()
@@ -85,26 +87,20 @@ fn Site.deliver(self, request: Written) {
 
   // So that Ann can lock out again.
   for path, _ in before {
-    if not after.has(path) { _ = @ann.post("{path}/acknowledge", "") }
+    if not after.has(path) { _ = @site.ann.post("{path}/acknowledge", "") }
   }
 }
 
 // Plays the steps, and then sends every request once more.
 fn play(steps: [Step]) {
-  with_server(() => {
-    var site = Site {
-      ann: enrolled("Ann", "technician"),
-      olga: enrolled("Olga", "operator"),
-      supervisors: Supervisor.all.map(who => enrolled(who.name, "supervisor")),
-    }
-
-    add_stopped_turbine("t1", site.ann)
-    site.deliver(site.write(:hang(:electrical)))
+  with_site(site => {
+    var history = History { site }
+    history.deliver(history.write(:hang(:electrical)))
     for step in steps {
       match step {
-        :send(ask) => site.deliver(site.write(ask))
-        :hold(ask) => _ = site.write(ask)
-        :resend(n) => site.deliver(site.written[Int(n) % site.written.size])
+        :send(ask) => history.deliver(history.write(ask))
+        :hold(ask) => _ = history.write(ask)
+        :resend(n) => history.deliver(history.written[Int(n) % history.written.size])
         :crash => {
           kill()
           start([])
@@ -112,7 +108,7 @@ fn play(steps: [Step]) {
       }
     }
 
-    for request in site.written { site.deliver(request) }
+    for request in history.written { history.deliver(request) }
   })
 }
 

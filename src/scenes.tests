@@ -31,9 +31,10 @@ pub fn revoke_token(person: TestClient) {
   expect admin().delete("/people/{id_of(person)}").status() == 204
 }
 
-// Registers a turbine whose sources are "electrical" and "hydraulic".
-pub fn add_turbine(id: Str) {
-  body = json.object().put("id", id).put("sources", ["electrical", "hydraulic"]).finish()
+const usual_sources: List<Text> = ["electrical", "hydraulic"]
+
+pub fn add_turbine(id: Str, sources: [Text] = usual_sources) {
+  body = json.object().put("id", id).put("sources", sources).finish()
   expect admin().post("/turbines", body).status() == 201
 }
 
@@ -41,8 +42,8 @@ pub fn try_stop(client: TestClient, turbine: Str, restarts: Int) -> Reply {
   client.post("/turbines/{turbine}/stop", json.object().put("restarts", restarts).finish())
 }
 
-pub fn add_stopped_turbine(id: Str, stopped_by: TestClient) {
-  add_turbine(id)
+pub fn add_stopped_turbine(id: Str, stopped_by: TestClient, sources: [Text] = usual_sources) {
+  add_turbine(id, sources)
   expect try_stop(stopped_by, id, restarts: 0).status() == 200
 }
 
@@ -58,9 +59,7 @@ pub fn hung(technician: TestClient, turbine: Str, source: Str) -> Text {
 // Registers a stopped turbine with 50 sources, and hangs the owner's lock on each.
 pub fn fifty_locks(owner: TestClient, turbine: Str) -> List<Text> {
   sources = List.filled_by(50, n => "s{n}")
-  body = json.object().put("id", turbine).put("sources", sources).finish()
-  expect admin().post("/turbines", body).status() == 201
-  expect try_stop(owner, turbine, restarts: 0).status() == 200
+  add_stopped_turbine(turbine, owner, sources)
   sources.map(source => hung(owner, turbine, source))
 }
 
@@ -124,4 +123,35 @@ fn path_at(reply: Reply, lock: Str) -> Text {
 // The name on each of the locks that a reply lists.
 pub fn owners(reply: Reply) -> List<Text> {
   List.filled_by(reply.int_at("locks.size"), at => reply.text_at("locks.{at}.owner.name"))
+}
+
+pub data Site {
+  ann: TestClient,
+  bo: TestClient,
+  sue: TestClient,
+  sam: TestClient,
+  olga: TestClient,
+}
+
+pub const site_sources: List<Text> = ["electrical", "hydraulic", "rotor"]
+
+// Runs the scene with a whole crew, and with turbines t7 and t8, which are both stopped.
+pub fn with_site(scene: fn(Site)) {
+  with_server(() => {
+    site = Site {
+      ann: enrolled("Ann", "technician"),
+      bo: enrolled("Bo", "technician"),
+      sue: enrolled("Sue", "supervisor"),
+      sam: enrolled("Sam", "supervisor"),
+      olga: enrolled("Olga", "operator"),
+    }
+
+    for id in ["t7", "t8"] { add_stopped_turbine(id, site.olga, site_sources) }
+    scene(site)
+  })
+}
+
+pub fn Site.override(self, lock: Str, reason: Str = "Gone home") {
+  expect try_approve(@sue, lock, reason).status() == 202
+  expect try_approve(@sam, lock, reason).status() == 200
 }
