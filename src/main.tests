@@ -3,9 +3,9 @@
 import tasks
 import server/access_test { Customer }
 import server/request_search
-import server/scenarios { Reply, anonymous, fill_in_path, power_loss, served_routes, start }
+import server/scenarios { Reply, anonymous, power_loss, start }
 import ./scenes {
-  add_stopped_turbine, add_turbine, admin, enrolled, hung, id_of, is_refusal, naming, owners,
+  add_stopped_turbine, add_turbine, admin, enrolled, every_request, hung, id_of, is_refusal, owners,
   revoke_token, try_acknowledge, try_approve, try_approve_named, try_hang, try_restart, try_stop,
   try_tell, with_server,
 }
@@ -139,15 +139,6 @@ test "when a call-off and a second approval arrive together, the replies agree w
 
 // Makes every kind of write twice, as every kind of caller, and returns the statuses.
 fn repeat_every_write(sends_key: Bool) -> List<Int> {
-  fixed_bodies: List<Text> = [
-    `{"name":"Bo","role":"technician"}`,
-    `{"id":"t3","sources":["electrical"]}`,
-    `{"source":"yaw"}`,
-    `{"reason":"Ann went home"}`,
-    `{"note":"Told Ann at the gate"}`,
-    `{"restarts":0}`,
-  ]
-
   var statuses = List<Int>()
   with_server(() => {
     ann = enrolled("Ann", "technician")
@@ -156,18 +147,14 @@ fn repeat_every_write(sends_key: Bool) -> List<Int> {
     lock_id = try_hang(ann, "t1", "electrical").text_at("id")
     cy = enrolled("Cy", "technician")
     add_stopped_turbine("t4", cy)
-    bodies = fixed_bodies + [naming([hung(cy, "t4", "electrical")])]
-    values: List<Text> = ["t1", "t2", "t4", lock_id, id_of(cy)]
+    cys_lock = hung(cy, "t4", "electrical")
+    requests = every_request(["t1", "t2", "t4", lock_id, id_of(cy)], named_locks: [cys_lock])
     for client in clients {
-      for (method, pattern) in served_routes() {
+      for (method, path, body) in requests {
         if method == "GET" { continue }
-        for path in fill_in_path(pattern, values) {
-          for body in if method == "POST" { bodies } else { [""] } {
-            key = "key-{statuses.size}"
-            sender = if sends_key { client.with_header("idempotency-key", key) } else { client }
-            for _ in 0..2 { statuses.push(sender.call(method, path, body).status()) }
-          }
-        }
+        key = "key-{statuses.size}"
+        sender = if sends_key { client.with_header("idempotency-key", key) } else { client }
+        for _ in 0..2 { statuses.push(sender.call(method, path, body).status()) }
       }
     }
   })

@@ -1,22 +1,12 @@
 // The proof doesn't cover the handlers or the log, so this looks for tokens in those.
 import server/rules
-import server/scenarios { anonymous, as_user, checkpoint, fill_in_path, served_routes }
+import server/scenarios { anonymous, as_user, checkpoint }
 import ./scenes {
-  add_stopped_turbine, admin, admin_token, enrolled, hung, id_of, naming, try_approve, try_enroll,
-  try_hang, with_server,
+  add_stopped_turbine, admin, admin_token, enrolled, every_request, hung, id_of, try_approve,
+  try_enroll, try_hang, with_server,
 }
 
 with scenarios
-
-// With the one that the test adds, there's one that fits each route that reads a body.
-const fixed_bodies: List<Text> = [
-  `{"name":"Ann","role":"technician"}`,
-  `{"id":"t1","sources":["electrical"]}`,
-  `{"source":"electrical"}`,
-  `{"reason":"Ann went home"}`,
-  `{"note":"Told Ann at the gate"}`,
-  `{"restarts":0}`,
-]
 
 test "no route shows or logs a token or its hash, after the reply that hands it out" {
   with_server(() => {
@@ -39,17 +29,13 @@ test "no route shows or logs a token or its hash, after the reply that hands it 
 
     // A token looks like an id, so someone may send one in any part of a path.
     values: List<Text> = ["t1", lock_id, enrollments[3].text_at("id"), tokens[0]]
-    bodies = fixed_bodies + [naming(values)]
+    requests = every_request(values, named_locks: values)
 
     // The administrator comes last, since one of their routes revokes Ann.
     for client in [anonymous()] + clients + [admin()] {
-      for (method, pattern) in served_routes() {
-        for path in fill_in_path(pattern, values) {
-          for body in if method == "POST" { bodies } else { [""] } {
-            reply = client.call(method, path, body)
-            expect not secrets.any(secret => reply.contains(secret))
-          }
-        }
+      for (method, path, body) in requests {
+        reply = client.call(method, path, body)
+        expect not secrets.any(secret => reply.contains(secret))
       }
     }
 

@@ -1,6 +1,6 @@
 // Helpers for the tests that run the real server on a simulated network, disk and clock.
 import json
-import server/scenarios { Reply, TestClient, as_user, main_host }
+import server/scenarios { Reply, TestClient, as_user, fill_in_path, main_host, served_routes }
 import ./main
 
 pub const admin_token = "the-administrators-test-token"
@@ -154,4 +154,34 @@ pub fn with_site(scene: fn(Site)) {
 pub fn Site.override(self, lock: Str, reason: Str = "Gone home") {
   expect try_approve(@sue, lock, reason).status() == 202
   expect try_approve(@sam, lock, reason).status() == 200
+}
+
+// With the one that `every_request` adds, there's a body here that fits each route that reads one.
+// A name, a turbine and a source each come twice, so that one is taken and the other is new.
+const fixed_bodies: List<Text> = [
+  `{"name":"Ann","role":"technician"}`,
+  `{"name":"Bo","role":"technician"}`,
+  `{"id":"t1","sources":["electrical"]}`,
+  `{"id":"t3","sources":["electrical"]}`,
+  `{"source":"electrical"}`,
+  `{"source":"yaw"}`,
+  `{"reason":"Ann went home"}`,
+  `{"note":"Told Ann at the gate"}`,
+  `{"restarts":0}`,
+]
+
+// The method, path and body of each request in a walk over every route. A path comes with every
+// combination of `path_values`, and a POST with every body.
+pub fn every_request(path_values: [Text], named_locks: [Text]) -> List<(Text, Text, Text)> {
+  bodies = fixed_bodies + [naming(named_locks)]
+  var requests = List<(Text, Text, Text)>()
+  for (method, pattern) in served_routes() {
+    for path in fill_in_path(pattern, path_values) {
+      for body in if method == "POST" { bodies } else { [""] } {
+        requests.push((method, path, body))
+      }
+    }
+  }
+
+  requests
 }
