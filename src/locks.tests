@@ -2,7 +2,7 @@ import json
 import server/scenarios { kill, move_clock, start, wait }
 import ./scenes {
   add_stopped_turbine, add_turbine, admin, enrolled, hung, id_of, is_refusal, lock_paths, owners,
-  revoke_token, try_approve, try_hang, try_restart, with_server,
+  revoke_token, try_approve, try_hang, try_restart, with_server, with_site,
 }
 
 with scenarios
@@ -144,6 +144,13 @@ test "my list has my hanging locks on every turbine, as they were hung, whatever
     expect lock_paths(enrolled("Ann", "technician").get("/me/locks")).is_empty()
     refused = admin().get("/me/locks")
     expect refused.status() == 404 and refused.body == admin().get("/me").body
+  })
+}
+
+test "an operator's own list is empty, whoever else has locks" {
+  with_site(site => {
+    _ = hung(site.ann, "t7", "electrical")
+    expect site.olga.get("/me/locks").body == `{"locks":[],"open_notices":0,"notices":[]}`
   })
 }
 

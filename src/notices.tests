@@ -13,6 +13,14 @@ fn open_on_site() -> List<Text> { record_paths(admin().get("/notices?limit=200")
 
 fn open_for(owner: TestClient) -> List<Text> { record_paths(owner.get("/me/locks"), "notices") }
 
+// Overrides two locks of Ann's on t7, the later one first. Returns them in the order of their
+// notices.
+fn override_two(site: Site) -> (Text, Text) {
+  (early, late) = (hung(site.ann, "t7", "electrical"), hung(site.ann, "t7", "hydraulic"))
+  for lock in [late, early] { site.override(lock, "Gone home") }
+  (late, early)
+}
+
 test "only a completed override opens a notice, for the lock's owner, and it never expires" {
   with_site(site => {
     (removed, overridden) = (hung(site.ann, "t7", "electrical"), hung(site.ann, "t7", "hydraulic"))
@@ -34,6 +42,46 @@ test "only a completed override opens a notice, for the lock's owner, and it nev
     expect site.olga.get("/turbines/t7/history").json_at("items")
       == "[{record.body},{removal.body}]"
     expect site.bo.get("/me/locks").int_at("open_notices") == 0
+  })
+}
+
+test "a half-approved or a removed lock has no notice to acknowledge" {
+  with_site(site => {
+    (approved, removed) = (hung(site.ann, "t7", "electrical"), hung(site.ann, "t8", "electrical"))
+    expect try_approve(site.sue, approved).status() == 202
+    expect site.ann.delete(removed).status() == 200
+
+    mine = site.ann.get("/me/locks")
+    expect mine.int_at("open_notices") == 0 and mine.json_at("notices") == "[]"
+    for lock in [approved, removed] {
+      expect is_refusal(try_acknowledge(site.ann, lock), 409, "no_notice")
+    }
+  })
+}
+
+test "my list shows an overridden lock as a notice, with both supervisors and their reasons" {
+  with_site(site => {
+    hanging = hung(site.ann, "t8", "electrical")
+    (first, second) = override_two(site)
+    mine = site.ann.get("/me/locks")
+    expect lock_paths(mine) == [hanging] and mine.int_at("open_notices") == 2
+    expect record_paths(mine, "notices") == [first, second]
+    for at in 0..2 {
+      for n, name in ["Sue", "Sam"] {
+        expect mine.text_at("notices.{at}.approvals.{n}.supervisor.name") == name
+        expect mine.text_at("notices.{at}.approvals.{n}.reason") == "Gone home"
+      }
+    }
+  })
+}
+
+test "the site's open notices come in pages, oldest override first" {
+  with_site(site => {
+    (first, second) = override_two(site)
+    page = site.olga.get("/notices?limit=1")
+    expect record_paths(page, "items") == [first]
+    next = site.olga.get("/notices?limit=1&from={page.text_at("next")}")
+    expect record_paths(next, "items") == [second]
   })
 }
 
@@ -72,6 +120,79 @@ test "my list counts all of my open notices, and shows the first 200" {
   })
 }
 
+test "open notices hold up their owner's lock on any turbine, and the refusal shows them" {
+  with_site(site => {
+    (first, second) = override_two(site)
+    refused = try_hang(site.ann, "t8", "hydraulic")
+    expect is_refusal(refused, 409, "notice_open") and refused.int_at("open_notices") == 2
+    expect record_paths(refused, "notices") == [first, second]
+    expect ["t7", "hydraulic", "NOT hung"].all(word => refused.text_at("message").contains(word))
+  })
+}
+
+test "a lock is refused for an unknown source, then for a notice, then for a running turbine" {
+  with_site(site => {
+    _ = override_two(site)
+    expect try_restart(site.olga, "t7").status() == 200
+    expect is_refusal(try_hang(site.ann, "t8", "yaw"), 400, "unknown_source")
+    expect is_refusal(try_hang(site.ann, "t7", "electrical"), 409, "notice_open")
+  })
+}
+
+test "an open notice holds up no restart, stop or removal, and nobody else's lock" {
+  with_site(site => {
+    hanging = hung(site.ann, "t8", "electrical")
+    _ = override_two(site)
+    expect try_restart(site.olga, "t7").status() == 200
+    expect try_stop(site.ann, "t8", restarts: 0).status() == 200
+    expect try_hang(site.bo, "t8", "hydraulic").status() == 201
+    removed = site.ann.delete(hanging)
+    expect removed.status() == 200 and not removed.body.contains("notice")
+  })
+}
+
+test "each notice holds up its owner until that one is acknowledged, even after a crash" {
+  with_site(site => {
+    (first, second) = override_two(site)
+    expect try_acknowledge(site.ann, first).status() == 200
+    kill()
+    start([])
+    refused = try_hang(site.ann, "t8", "electrical")
+    expect is_refusal(refused, 409, "notice_open") and record_paths(refused, "notices") == [second]
+
+    expect try_acknowledge(site.ann, second).status() == 200
+    expect try_hang(site.ann, "t8", "electrical").status() == 201
+    expect open_on_site().is_empty()
+  })
+}
+
+test "a revoked owner's notice is nothing to someone new in that name" {
+  with_site(site => {
+    (lock, old_id) = (hung(site.bo, "t8", "hydraulic"), id_of(site.bo))
+    revoke_token(site.bo)
+    new_bo = enrolled("Bo", "technician")
+    site.override(lock)
+    expect open_on_site() == [lock]
+    expect site.olga.get("/notices").text_at("items.0.lock.owner.id") == old_id
+
+    expect new_bo.get("/me/locks").int_at("open_notices") == 0
+    expect try_hang(new_bo, "t8", "hydraulic").status() == 201
+    expect is_refusal(try_acknowledge(new_bo, lock), 403, "not_your_lock")
+  })
+}
+
+test "an acknowledgement is refused from anyone but the owner, and under another turbine" {
+  with_site(site => {
+    lock = hung(site.ann, "t7", "electrical")
+    site.override(lock)
+    for other in [site.bo, site.sue, admin()] {
+      expect is_refusal(try_acknowledge(other, lock), 403, "not_your_lock")
+    }
+
+    expect try_acknowledge(site.ann, lock.replace("/t7/", "/t8/")).status() == 404
+  })
+}
+
 test "only its owner acknowledges a notice, once, and the rest of the record stays as it was" {
   with_site(site => {
     (lock, other) = (hung(site.ann, "t7", "electrical"), hung(site.ann, "t8", "electrical"))
@@ -90,6 +211,38 @@ test "only its owner acknowledges a notice, once, and the rest of the record sta
     expect is_refusal(try_acknowledge(site.bo, lock), 403, "not_your_lock")
     expect is_refusal(try_acknowledge(site.ann, lock), 409, "notice_closed")
     expect site.ann.get("/turbines/t7/history").json_at("items.0") == closed.body
+  })
+}
+
+test "the history shows who acknowledged each notice, beside its record, even after a crash" {
+  with_site(site => {
+    (first, second) = override_two(site)
+    before = site.ann.get("/me/locks")
+    expect try_acknowledge(site.ann, first).status() == 200
+    kill()
+    start([])
+    expect try_acknowledge(site.ann, second).status() == 200
+
+    history = site.olga.get("/turbines/t7/history")
+    for at in 0..2 {
+      expect history.text_at("items.{at}.notice.status") == "closed"
+      expect history.text_at("items.{at}.notice.by.name") == "Ann"
+      for field in ["lock", "released_at", "approvals"] {
+        expect history.json_at("items.{at}.{field}") == before.json_at("notices.{at}.{field}")
+      }
+    }
+  })
+}
+
+test "an owner who retries an acknowledgement is told that the notice is already closed" {
+  with_site(site => {
+    lock = hung(site.ann, "t7", "electrical")
+    site.override(lock)
+    retrying = site.ann.with_header("idempotency-key", "the-same-key")
+    closed = try_acknowledge(retrying, lock)
+    expect closed.status() == 200 and closed.text_at("notice.by.name") == "Ann"
+    expect not closed.json_at("notice").contains("note")
+    expect is_refusal(try_acknowledge(retrying, lock), 409, "notice_closed")
   })
 }
 
@@ -166,6 +319,21 @@ test "a supervisor closes a notice only once its owner is revoked, and refusals 
     told = try_tell(site.sue, open, "𠮷".repeat(2_000))
     expect told.text_at("notice.status") == "closed" and told.text_at("notice.by.name") == "Sue"
     expect told.text_at("notice.note") == "𠮷".repeat(2_000) and open_on_site().is_empty()
+  })
+}
+
+test "the first supervisor to tell a revoked owner stays on record, with their note" {
+  with_site(site => {
+    lock = hung(site.bo, "t8", "hydraulic")
+    revoke_token(site.bo)
+    _ = enrolled("Bo", "technician")  // This isn't the owner, so it doesn't stand in the way.
+    site.override(lock)
+
+    told = try_tell(site.sam, lock, "Told Bo at the gate")
+    expect told.status() == 200 and told.text_at("notice.by.name") == "Sam"
+    expect told.text_at("notice.note") == "Told Bo at the gate"
+    expect is_refusal(try_tell(site.sue, lock), 409, "notice_closed")
+    expect site.olga.get("/turbines/t8/history").json_at("items.0") == told.body
   })
 }
 
@@ -267,101 +435,5 @@ test "whatever fails, a new lock is hung only once the acknowledgement is saved"
     expect not (has_lock and is_open)
     if acknowledged.end is :status(200) { expect not is_open }
     if next.end is :status(201) { expect has_lock }
-  })
-}
-
-// The steps are numbered as the ticket's cases are. Its seventh is in upgrade.tests.
-test "from an override to the next lock, for an owner who is there and one who has been revoked" {
-  with_site(site => {
-    Site { ann, bo, sue, sam, olga } = site
-
-    // 1. Ann's list has her locks, and a first approval opens no notice.
-    a = hung(ann, "t8", "electrical")
-    (b, c) = (hung(ann, "t7", "electrical"), hung(ann, "t7", "hydraulic"))
-    expect try_approve(sue, c, "Gone home").status() == 202
-    var mine = ann.get("/me/locks")
-    expect lock_paths(mine) == [a, b, c] and mine.json_at("locks.2").contains("pending_override")
-    expect mine.int_at("open_notices") == 0 and mine.json_at("notices") == "[]"
-    expect is_refusal(try_acknowledge(ann, c), 409, "no_notice")
-    expect olga.get("/me/locks").body == `{"locks":[],"open_notices":0,"notices":[]}`
-
-    // 2. Each override opens a notice, which holds up no restart.
-    overridden = try_approve(sam, c, "Gone home")
-    expect overridden.status() == 200 and overridden.json_at("notice") == `{"status":"open"}`
-    site.override(b)
-    mine = ann.get("/me/locks")
-    expect lock_paths(mine) == [a] and mine.int_at("open_notices") == 2
-    expect record_paths(mine, "notices") == [c, b]
-    for at in 0..2 {
-      for n, name in ["Sue", "Sam"] {
-        expect mine.text_at("notices.{at}.approvals.{n}.supervisor.name") == name
-        expect mine.text_at("notices.{at}.approvals.{n}.reason") == "Gone home"
-      }
-    }
-
-    page = olga.get("/notices?limit=1")
-    expect record_paths(page, "items") == [c]
-    expect record_paths(olga.get("/notices?limit=1&from={page.text_at("next")}"), "items") == [b]
-    expect try_restart(olga, "t7").status() == 200
-
-    // 3. They hold up Ann's new locks, and nothing else.
-    var refused = try_hang(ann, "t8", "hydraulic")
-    expect is_refusal(refused, 409, "notice_open") and refused.int_at("open_notices") == 2
-    expect record_paths(refused, "notices") == [c, b]
-    expect ["t7", "hydraulic", "NOT hung"].all(word => refused.text_at("message").contains(word))
-    expect is_refusal(try_hang(ann, "t7", "electrical"), 409, "notice_open")
-    expect is_refusal(try_hang(ann, "t8", "yaw"), 400, "unknown_source")
-    expect try_stop(ann, "t8", restarts: 0).status() == 200
-    d = hung(bo, "t8", "hydraulic")
-    removed = ann.delete(a)
-    expect removed.status() == 200 and not removed.body.contains("notice")
-    expect is_refusal(try_acknowledge(ann, a), 409, "no_notice")
-
-    // 4. Only Ann closes hers.
-    for other in [bo, sue, admin()] {
-      expect is_refusal(try_acknowledge(other, c), 403, "not_your_lock")
-    }
-
-    expect is_refusal(try_tell(sue, c), 409, "owner_enrolled")
-    expect is_refusal(try_tell(olga, c), 403, "wrong_role")
-    expect try_acknowledge(ann, c.replace("/t7/", "/t8/")).status() == 404
-    retrying = ann.with_header("idempotency-key", "the-same-key")
-    closed = try_acknowledge(retrying, c)
-    expect closed.status() == 200 and closed.text_at("notice.by.name") == "Ann"
-    expect not closed.json_at("notice").contains("note")
-    expect is_refusal(try_acknowledge(retrying, c), 409, "notice_closed")
-
-    // 5. The other one outlasts a crash.
-    kill()
-    start([])
-    refused = try_hang(ann, "t8", "electrical")
-    expect is_refusal(refused, 409, "notice_open") and record_paths(refused, "notices") == [b]
-    expect try_acknowledge(ann, b).status() == 200
-    expect try_hang(ann, "t8", "electrical").status() == 201
-    expect open_on_site().is_empty()
-    history = olga.get("/turbines/t7/history")
-    for at in 0..2 {
-      expect history.text_at("items.{at}.notice.status") == "closed"
-      expect history.text_at("items.{at}.notice.by.name") == "Ann"
-      for field in ["lock", "released_at", "approvals"] {
-        expect history.json_at("items.{at}.{field}") == mine.json_at("notices.{at}.{field}")
-      }
-    }
-
-    // 6. A supervisor closes a revoked owner's, which is nothing to someone new in that name.
-    old_id = id_of(bo)
-    revoke_token(bo)
-    new_bo = enrolled("Bo", "technician")
-    site.override(d)
-    expect open_on_site() == [d] and olga.get("/notices").text_at("items.0.lock.owner.id") == old_id
-    expect new_bo.get("/me/locks").int_at("open_notices") == 0
-    expect try_hang(new_bo, "t8", "hydraulic").status() == 201
-    expect is_refusal(try_acknowledge(new_bo, d), 403, "not_your_lock")
-    expect try_tell(sam, d, "...").status() == 400
-    told = try_tell(sam, d, "Told Bo at the gate")
-    expect told.status() == 200 and told.text_at("notice.by.name") == "Sam"
-    expect told.text_at("notice.note") == "Told Bo at the gate"
-    expect is_refusal(try_tell(sue, d), 409, "notice_closed")
-    expect olga.get("/turbines/t8/history").json_at("items.0") == told.body
   })
 }
