@@ -32,82 +32,133 @@ fn outcome(reply: Reply) -> (Int, List<Text>, List<Text>) {
   (reply.status(), record_paths(reply, "overridden"), lock_paths(reply))
 }
 
-test "two supervisors each say it once, and all of the owner's locks on that turbine come off" {
-  with_site(site => {
-    Site { ann, bo, sue, sam, olga } = site
-    (ann_id, bo_id) = (id_of(ann), id_of(bo))
+// Hangs Ann's lock on each source of t7, from the last source to the first.
+fn hang_three(site: Site) -> (Text, Text, Text) {
+  (a, b) = (hung(site.ann, "t7", "rotor"), hung(site.ann, "t7", "hydraulic"))
+  (a, b, hung(site.ann, "t7", "electrical"))
+}
 
-    // 1. The first call approves Ann's locks on t7, and no others.
-    (a, b) = (hung(ann, "t7", "rotor"), hung(ann, "t7", "hydraulic"))
-    (c, d) = (hung(ann, "t7", "electrical"), hung(ann, "t8", "electrical"))
-    e = hung(bo, "t7", "electrical")
-    var reply = try_approve_named(sue, "t7", ann_id, [a, b, c], "Ann went home")
+test "a first call approves the owner's named locks and no others, and takes none off" {
+  with_site(site => {
+    (a, b, c) = hang_three(site)
+    _ = hung(site.ann, "t8", "electrical")
+    _ = hung(site.bo, "t7", "electrical")
+    reply = try_approve_named(site.sue, "t7", id_of(site.ann), [a, b, c])
     expect outcome(reply) == (202, [], [a, b, c]) and pending(reply) == ["Sue", "Sue", "Sue"]
     expect pending(locks_on("t7")) == ["Sue", "Sue", "Sue", ""] and pending(locks_on("t8")) == [""]
-    expect is_refusal(
-      try_approve_named(sue, "t7", ann_id, [a, b, c], "Ann went home"),
-      409,
-      "already_approved",
-    )
-    refused = try_restart(olga, "t7")
+
+    refused = try_restart(site.olga, "t7")
     expect is_refusal(refused, 409, "locks_remain")
     expect refused.text_at("message") == "Still locked out by Ann, Bo."
+  })
+}
 
-    // 2. The second takes off those that are left, after a crash.
-    expect ann.delete(b).status() == 200
+test "a second call takes off those that are left, each with a record and a notice, after a crash" {
+  with_site(site => {
+    (ann_id, (a, b, c)) = (id_of(site.ann), hang_three(site))
+    (elsewhere, bos) = (hung(site.ann, "t8", "electrical"), hung(site.bo, "t7", "electrical"))
+    expect try_approve_named(site.sue, "t7", ann_id, [a, b, c], "Ann went home").status() == 202
+    expect site.ann.delete(b).status() == 200
     kill()
     start([])
-    retrying = sam.with_header("idempotency-key", "the-same-key")
-    reply = try_approve_named(retrying, "t7", ann_id, [a, b, c], "Checked the nacelle")
+
+    reply = try_approve_named(site.sam, "t7", ann_id, [a, b, c], "Checked the nacelle")
     expect outcome(reply) == (200, [a, c], [])
     for at in 0..2 {
       expect approvals(reply, at) == ["Sue: Ann went home", "Sam: Checked the nacelle"]
       expect reply.json_at("overridden.{at}.notice") == `{"status":"open"}`
     }
 
-    expect lock_paths(locks_on("t7")) == [e] and lock_paths(locks_on("t8")) == [d]
-    mine = ann.get("/me/locks")
-    expect lock_paths(mine) == [d] and mine.int_at("open_notices") == 2
+    expect lock_paths(locks_on("t7")) == [bos] and lock_paths(locks_on("t8")) == [elsewhere]
+    mine = site.ann.get("/me/locks")
+    expect lock_paths(mine) == [elsewhere] and mine.int_at("open_notices") == 2
     expect mine.json_at("notices") == reply.json_at("overridden")
-    reply = try_approve_named(retrying, "t7", ann_id, [a, b, c], "Checked the nacelle")
-    expect is_refusal(reply, 409, "no_locks")
+  })
+}
 
-    // 3. A refusal changes nothing.
+test "a call is refused if the caller's own approval is open on each lock that it names" {
+  with_site(site => {
+    (ann_id, (a, b, c)) = (id_of(site.ann), hang_three(site))
+    expect try_approve_named(site.sue, "t7", ann_id, [a, b]).status() == 202
+    expect is_refusal(try_approve_named(site.sue, "t7", ann_id, [a]), 409, "already_approved")
+
+    expect try_approve_named(site.sue, "t7", ann_id, [a, b, c]).status() == 202
+    expect is_refusal(try_approve_named(site.sue, "t7", ann_id, [a, b, c]), 409, "already_approved")
+  })
+}
+
+test "a supervisor who retries a second call is told that its locks no longer hang" {
+  with_site(site => {
+    (ann_id, lock) = (id_of(site.ann), hung(site.ann, "t7", "rotor"))
+    expect try_approve_named(site.sue, "t7", ann_id, [lock]).status() == 202
+    retrying = site.sam.with_header("idempotency-key", "the-same-key")
+    expect try_approve_named(retrying, "t7", ann_id, [lock]).status() == 200
+    expect is_refusal(try_approve_named(retrying, "t7", ann_id, [lock]), 409, "no_locks")
+  })
+}
+
+test "a call that's refused for its role, reason, turbine or owner approves nothing" {
+  with_site(site => {
+    Site { ann, bo, sue, olga, .. } = site
+    (bo_id, bos, anns) = (id_of(bo), hung(bo, "t7", "electrical"), hung(ann, "t8", "electrical"))
     for other in [ann, olga, admin()] {
-      expect is_refusal(try_approve_named(other, "t7", bo_id, [e]), 403, "wrong_role")
+      expect is_refusal(try_approve_named(other, "t7", bo_id, [bos]), 403, "wrong_role")
     }
 
-    expect try_approve_named(sue, "t7", bo_id, [e], "...").status() == 400
-    expect try_approve_named(sue, "t9", bo_id, [e]).status() == 404
-    expect try_approve_named(sue, "t7", "0".repeat(32), [e]).status() == 404
-    expect is_refusal(try_approve_named(sue, "t7", id_of(olga), [e]), 409, "no_locks")
-    expect is_refusal(try_approve_named(sue, "t8", bo_id, [d, e]), 409, "no_locks")
-    expect pending(locks_on("t7")) == [""]
+    expect try_approve_named(sue, "t7", bo_id, [bos], "...").status() == 400
+    expect try_approve_named(sue, "t9", bo_id, [bos]).status() == 404
+    expect try_approve_named(sue, "t7", "0".repeat(32), [bos]).status() == 404
+    expect is_refusal(try_approve_named(sue, "t7", id_of(olga), [bos]), 409, "no_locks")
+    expect is_refusal(try_approve_named(sue, "t8", bo_id, [anns, bos]), 409, "no_locks")
+    expect pending(locks_on("t7")) == [""] and pending(locks_on("t8")) == [""]
+  })
+}
 
-    // 4. A revoked owner isn't the new one in that name, and the route for one lock still works.
-    f = hung(bo, "t7", "rotor")
-    revoke_token(bo)
-    new_bo = enrolled("Bo", "technician")
-    g = hung(new_bo, "t7", "hydraulic")
-    expect outcome(try_approve_named(sue, "t7", bo_id, [e, f, g])) == (202, [], [e, f])
-    expect try_approve(sam, e).status() == 200
-    expect outcome(try_approve_named(sam, "t7", bo_id, [e, f, g])) == (200, [f], [])
-    expect lock_paths(locks_on("t7")) == [g] and pending(locks_on("t7")) == [""]
+test "a call for a revoked owner leaves alone the lock of someone new in that name" {
+  with_site(site => {
+    (old_id, old_lock) = (id_of(site.bo), hung(site.bo, "t7", "electrical"))
+    revoke_token(site.bo)
+    new_lock = hung(enrolled("Bo", "technician"), "t7", "hydraulic")
+    both = [old_lock, new_lock]
+    expect outcome(try_approve_named(site.sue, "t7", old_id, both)) == (202, [], [old_lock])
+    expect outcome(try_approve_named(site.sam, "t7", old_id, both)) == (200, [old_lock], [])
+    expect lock_paths(locks_on("t7")) == [new_lock] and pending(locks_on("t7")) == [""]
+  })
+}
 
-    // 5. A call that comes too late is a first one.
-    expect try_approve_named(sue, "t8", ann_id, [d]).status() == 202
+test "the route for one lock completes an approval that a call gave, even for a revoked owner" {
+  with_site(site => {
+    (bo_id, a, b) =
+      (id_of(site.bo), hung(site.bo, "t7", "electrical"), hung(site.bo, "t7", "rotor"))
+    if each(false, true) { revoke_token(site.bo) }
+    expect outcome(try_approve_named(site.sue, "t7", bo_id, [a, b])) == (202, [], [a, b])
+    expect try_approve(site.sam, a).status() == 200
+    expect outcome(try_approve_named(site.sam, "t7", bo_id, [a, b])) == (200, [b], [])
+  })
+}
+
+test "a second call that comes after 30 minutes is a first one" {
+  with_site(site => {
+    (ann_id, lock) = (id_of(site.ann), hung(site.ann, "t8", "electrical"))
+    expect try_approve_named(site.sue, "t8", ann_id, [lock]).status() == 202
     move_clock(31m)
-    reply = try_approve_named(sam, "t8", ann_id, [d], "Late")
-    expect outcome(reply) == (202, [], [d]) and pending(locks_on("t8")) == ["Sam"]
-    reply = try_approve_named(sue, "t8", ann_id, [d], "Again")
-    expect outcome(reply) == (200, [d], []) and approvals(reply, 0) == ["Sam: Late", "Sue: Again"]
+    late = try_approve_named(site.sam, "t8", ann_id, [lock], "Late")
+    expect outcome(late) == (202, [], [lock]) and pending(locks_on("t8")) == ["Sam"]
 
-    // 6. The most locks that one owner can have on a turbine, with the longest reasons.
-    (fifty, reason) = (fifty_locks(new_bo, "t50"), each("a", "𠮷").repeat(2_000))
-    expect outcome(try_approve_named(sue, "t50", id_of(new_bo), fifty, reason)) == (202, [], fifty)
-    expect outcome(try_approve_named(sam, "t50", id_of(new_bo), fifty, reason)) == (200, fifty, [])
-    expect new_bo.get("/me/locks").int_at("open_notices") == 50
-    expect try_restart(olga, "t50").status() == 200
+    again = try_approve_named(site.sue, "t8", ann_id, [lock], "Again")
+    expect outcome(again) == (200, [lock], [])
+    expect approvals(again, 0) == ["Sam: Late", "Sue: Again"]
+  })
+}
+
+test "two calls take off the most locks that an owner can have, with the longest reasons" {
+  with_site(site => {
+    (bo_id, fifty) = (id_of(site.bo), fifty_locks(site.bo, "t50"))
+    reason = each("a", "𠮷").repeat(2_000)
+    expect outcome(try_approve_named(site.sue, "t50", bo_id, fifty, reason)) == (202, [], fifty)
+    expect outcome(try_approve_named(site.sam, "t50", bo_id, fifty, reason)) == (200, fifty, [])
+    expect site.bo.get("/me/locks").int_at("open_notices") == 50
+    expect try_restart(site.olga, "t50").status() == 200
   })
 }
 
@@ -148,48 +199,62 @@ test "a resent call leaves alone a lock that was hung after it was first sent" {
   })
 }
 
-test "a call approves only the locks that it names, and lists all that the owner has left" {
+test "resent calls leave alone the locks of an owner who has acknowledged and locked out again" {
   with_site(site => {
-    Site { ann, bo, sue, sam, olga } = site
-    ann_id = id_of(ann)
-    a = hung(ann, "t7", "rotor")
-    expect try_approve_named(sue, "t7", ann_id, [a]).status() == 202
-    b = hung(ann, "t7", "hydraulic")
-    var reply = try_approve_named(sam, "t7", ann_id, [a, b])
-    expect outcome(reply) == (202, [a], [b]) and pending(reply) == ["Sam"]
-    expect outcome(try_approve_named(sue, "t7", ann_id, [a, b])) == (200, [b], [])
-
-    // Ann locks out again, and each of those calls is resent.
-    for lock in [a, b] { expect try_acknowledge(ann, lock).status() == 200 }
-    (c, d) = (hung(ann, "t7", "rotor"), hung(ann, "t7", "hydraulic"))
-    e = hung(ann, "t7", "electrical")
+    Site { ann, sue, sam, .. } = site
+    (ann_id, a, b) = (id_of(ann), hung(ann, "t7", "rotor"), hung(ann, "t7", "hydraulic"))
     calls: List<(TestClient, List<Text>)> = [(sue, [a]), (sam, [a, b]), (sue, [a, b])]
-    for (by, named) in calls {
-      reply = try_approve_named(by, "t7", ann_id, named)
-      expect is_refusal(reply, 409, "no_locks")
-      expect reply.text_at("message").starts_with("None of the named locks hangs")
-    }
+    outcomes = calls.map(((by, named)) => outcome(try_approve_named(by, "t7", ann_id, named)))
+    expect outcomes == [(202, [], [a, b]), (202, [a], [b]), (200, [b], [])]
+    for lock in [a, b] { expect try_acknowledge(ann, lock).status() == 200 }
+    _ = hang_three(site)
 
-    expect try_approve(sue, "/turbines/t7/owners/{ann_id}").status() == 400  // It has no `locks`.
-    bad: List<List<Text>> = [[], [c, c], [c] + List.filled_by(50, n => "{n}")]
-    for named in bad {
-      expect try_approve_named(sue, "t7", ann_id, named).status() == 400
+    for (by, named) in calls {
+      resent = try_approve_named(by, "t7", ann_id, named)
+      expect is_refusal(resent, 409, "no_locks")
+      expect resent.text_at("message").starts_with("None of the named locks hangs")
     }
 
     expect pending(locks_on("t7")) == ["", "", ""]
+  })
+}
 
-    // Other ids are ignored, whatever they look like.
-    (f, g) = (hung(bo, "t7", "rotor"), hung(ann, "t8", "rotor"))
-    reply =
-      try_approve_named(sue, "t7", ann_id, [d, c, f, g, "0".repeat(32), "", "x".repeat(50_000)])
-    expect outcome(reply) == (202, [], [c, d, e]) and pending(reply) == ["Sue", "Sue", ""]
+test "a call has to name 1 to 50 different locks" {
+  with_site(site => {
+    (ann_id, lock) = (id_of(site.ann), hung(site.ann, "t7", "rotor"))
+    path = "/turbines/t7/owners/{ann_id}/override"
+    expect site.sue.post(path, `{"reason":"Ann went home"}`).status() == 400
+    bad: List<List<Text>> = [[], [lock, lock], [lock] + List.filled_by(50, n => "{n}")]
+    for named in bad {
+      expect try_approve_named(site.sue, "t7", ann_id, named).status() == 400
+    }
+
+    expect pending(locks_on("t7")) == [""]
+  })
+}
+
+test "a call ignores each id that isn't the owner's lock on that turbine, whatever it looks like" {
+  with_site(site => {
+    (a, b, c) = hang_three(site)
+    (bos, elsewhere) = (hung(site.bo, "t7", "rotor"), hung(site.ann, "t8", "rotor"))
+    named: List<Text> = [b, a, bos, elsewhere, "0".repeat(32), "", "x".repeat(50_000)]
+    reply = try_approve_named(site.sue, "t7", id_of(site.ann), named)
+    expect outcome(reply) == (202, [], [a, b, c])
     expect pending(locks_on("t7")) == ["Sue", "Sue", "", ""] and pending(locks_on("t8")) == [""]
-    expect is_refusal(try_approve_named(sue, "t7", ann_id, [c]), 409, "already_approved")
-    reply = try_approve_named(sam, "t7", ann_id, [d, c])
-    expect outcome(reply) == (202, [c, d], [e]) and pending(reply) == [""]
+  })
+}
 
-    expect ann.delete(e).status() == 200 and bo.delete(f).status() == 200
-    expect try_restart(olga, "t7").status() == 200
+test "a call approves only the locks that it names, and lists all that the owner has left" {
+  with_site(site => {
+    (ann_id, (a, b, unnamed)) = (id_of(site.ann), hang_three(site))
+    bos = hung(site.bo, "t7", "rotor")
+    first = try_approve_named(site.sue, "t7", ann_id, [b, a])
+    expect outcome(first) == (202, [], [a, b, unnamed]) and pending(first) == ["Sue", "Sue", ""]
+    second = try_approve_named(site.sam, "t7", ann_id, [b, a])
+    expect outcome(second) == (202, [a, b], [unnamed]) and pending(second) == [""]
+
+    expect site.ann.delete(unnamed).status() == 200 and site.bo.delete(bos).status() == 200
+    expect try_restart(site.olga, "t7").status() == 200
   })
 }
 
@@ -212,8 +277,7 @@ test "calling again approves a new lock, and extends no approval" {
 
 test "one call completes a lock's approval, gives another its first and leaves the caller's own" {
   with_site(site => {
-    [sues, sams, neither] =
-      site_sources.map(source => hung(site.ann, "t7", source)) else panic("three")
+    (sues, sams, neither) = hang_three(site)
     expect try_approve(site.sue, sues, "One").status() == 202
     expect try_approve(site.sam, sams, "One").status() == 202
     reply = try_approve_named(site.sam, "t7", id_of(site.ann), [sues, sams, neither], "All")
