@@ -2,7 +2,7 @@ import tasks
 import server/scenarios { anonymous, kill, move_clock, power_loss, start }
 import ./scenes {
   add_stopped_turbine, admin, enrolled, fill_disk, hung, is_refusal, owners, revoke_token, try_hang,
-  try_restart, try_stop, with_server,
+  try_restart, try_stop, with_server, with_site,
 }
 
 with scenarios
@@ -75,15 +75,18 @@ test "an old grant isn't repeated to an operator who retries after a lock is hun
   })
 }
 
-test "a technician who retries a stop after a restart is told that it's out of date" {
-  with_server(() => {
-    ann = enrolled("Ann", "technician").with_header("idempotency-key", "the-same-key")
+test "a stop that's resent after a restart is out of date, and changes nothing" {
+  with_site(site => {
+    ann = each(site.ann, site.ann.with_header("idempotency-key", "the-same-key"))
     add_stopped_turbine("t1", ann)
-    expect try_restart(enrolled("Olga", "operator"), "t1").status() == 200
+    granted = try_restart(site.olga, "t1")
+    expect granted.status() == 200
     expect is_refusal(try_stop(ann, "t1", restarts: 0), 409, "out_of_date")
+    expect ann.get("/turbines/t1").body == granted.body
+    expect is_refusal(try_hang(site.bo, "t1", "electrical"), 409, "turbine_running")
 
     // It's out of date even once someone else has stopped the turbine again.
-    stopped = try_stop(enrolled("Bo", "technician"), "t1", restarts: 1)
+    stopped = try_stop(site.bo, "t1", restarts: 1)
     expect stopped.status() == 200
     expect is_refusal(try_stop(ann, "t1", restarts: 0), 409, "out_of_date")
     expect ann.get("/turbines/t1").body == stopped.body
@@ -109,19 +112,6 @@ test "whatever fails, a stop that arrives together with a restart never undoes i
     } else {
       expect ending == (409, "running", 1) or ending == (200, "stopped", 0)
     }
-  })
-}
-
-test "a stop that's resent after a restart leaves the turbine running" {
-  with_server(() => {
-    (ann, bo) = (enrolled("Ann", "technician"), enrolled("Bo", "technician"))
-    add_stopped_turbine("t1", ann)
-    granted = try_restart(enrolled("Olga", "operator"), "t1")
-
-    resent = try_stop(ann, "t1", restarts: 0)
-    expect ann.get("/turbines/t1").body == granted.body
-    expect is_refusal(resent, 409, "out_of_date")
-    expect is_refusal(try_hang(bo, "t1", "electrical"), 409, "turbine_running")
   })
 }
 
